@@ -1,0 +1,17 @@
+# Notes
+
+## Open questions
+- **Does a disqualifying event erase the steps before it?** Here it doesn't. It stops the attempt from going further, so someone who creates a project, cancels and then pays counts as having created a project. It has no effect before an attempt's first step or after its last.
+- **Did someone who never took the first step drop out?** Here they didn't, since they never entered. They get a group of their own.
+- **Which attempt gives the delays, when several go equally far?** Here it's the one that gets there first. Of those that end on the same event, it's the one whose earlier steps are latest.
+- **How long does a group last?** Here, until the connection that made it releases it or ends. Nothing is saved.
+- **Who may ask?** Here, anyone who can reach the port, since the data is made up.
+
+## Rules that must always hold
+1. A visitor counts once, by their furthest valid attempt.
+2. An attempt counts only if its steps come in order, within the time limits, with no disqualifying event between them. One event never satisfies two steps.
+3. No step has more visitors than the one before, even in a partial total.
+4. A group holds exactly the visitors who dropped out there.
+5. A call that uses an unfinished group waits for its full membership, and never answers from part of it.
+6. If that group is canceled, the call fails, and so does every call that waits on it in turn. None is left waiting.
+7. Nobody else can cancel my call, or release my groups.
