@@ -1,0 +1,27 @@
+// A server that answers funnel questions about made-up visitors. README.md has the protocol.
+import cli
+import net
+import tasks
+import server/listener
+import ./dataset { Dataset, VisitorCount }
+import ./talk
+
+data Options is cli.Cli {
+  listen: net.Address,                 // where clients connect
+  visitors: VisitorCount = 1_000_000,  // how many visitors to make up
+  seed: Int = 1,                       // the same seed gives the same histories
+}
+
+// The exit code is 2 for a bad option, and 1 for any other failure.
+fn main() {
+  Options { listen: address, visitors, seed } = cli.read<Options>("funnels")
+  has_listened = listener.serve(
+    address.host,
+    address.port,
+    talk.options,
+    port => Console.line("listening on {address.line_with_port(port)}"),
+    connection => talk.handle_connection(edit connection, Dataset { seed, visitors }),
+    talk.send_goodbye,
+  )
+  if not has_listened { tasks.quit(1) }
+}

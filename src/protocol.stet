@@ -1,0 +1,39 @@
+// What goes over the wire: one JSON object on each line, in both directions.
+import json { Json }
+import ./events { Event }
+
+// The client picks an id for each request, and every reply to it carries that id.
+pub type CallId = Int
+
+pub type Request = history(HistoryRequest)
+pub Request is Json { tag = :member("op") }
+
+pub data HistoryRequest { id: CallId, visitor: Size }
+
+pub type Reply = history(HistoryReply) | refused(Problem)
+pub Reply is Json { tag = :member("type") }
+
+pub data HistoryReply { id: CallId, events: List<Event> }
+pub data Problem { id: CallId?, code: Reason, message: Text }
+
+pub table Reason  | message: Str {
+  bad_request     | "a request is one JSON object on one line"
+  unknown_visitor | "no visitor has that number"
+}
+
+pub fn Reason.problem(self, id: CallId?) -> Problem {
+  Problem { id, code: self, message: @message }
+}
+
+// Unknown fields are refused, since ignoring a misspelled time limit would give a wrong count.
+pub fn parse_request(line: [u8]) -> Request fails Problem {
+  json.decode_strict<Request>(line) catch e {
+    id = json.try_decode<Envelope>(line.utf8_lossy())?.id
+    fail Problem { id, code: :bad_request, message: e.public_message() }
+  }
+}
+
+// Just enough of a bad request to say which one it was.
+data Envelope is Json { id: CallId }
+
+pub fn Reply.line(self) -> Text { json.encode(self) + "\n" }
