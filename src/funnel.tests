@@ -1,0 +1,138 @@
+const create = Step { event: :create_project }
+const invite = Step { event: :invite_teammate }
+const pay = Step { event: :pay }
+
+// Makes a history from words such as "c0 i10", each an event's letter and its time.
+fn history_of(words: Str) -> History {
+  var history = History(), now = 0
+  for word in words.words() {
+    kind: EventKind = match word[0] {
+      'c' => :create_project
+      'i' => :invite_teammate
+      'p' => :pay
+      'x' => :cancel_trial
+      else => panic("an unknown letter")
+    }
+
+    at = word[1..].to_int() else panic("no time")
+    history.add(kind, at - now)
+    now = at
+  }
+
+  history
+}
+
+fn Funnel.on(self, words: Str) -> Attempt { @furthest_attempt(history_of(words)) }
+
+test "steps count only in order" {
+  funnel = Funnel { steps: [create, invite, pay] }
+  expect funnel.on("") == []
+  expect funnel.on("i0 p1") == []
+  expect funnel.on("p0 i1 c2") == [2]
+  expect funnel.on("c0 p1 i2") == [0, 2]
+  expect funnel.on("c0 x1 i2 p3") == [0, 2, 3]
+}
+
+test "events in the same second keep their order" {
+  funnel = Funnel { steps: [create, invite], within_seconds: 0 }
+  expect funnel.on("c5 i5") == [0, 1]
+  expect funnel.on("i5 c5") == [1]
+}
+
+test "one event never satisfies two steps" {
+  funnel = Funnel { steps: [invite, invite, invite] }
+  expect funnel.on("i0") == [0]
+  expect funnel.on("i0 i0") == [0, 1]
+}
+
+test "a time limit includes its last second" {
+  overall = Funnel { steps: [create, invite, pay], within_seconds: 10 }
+  expect overall.on("c0 i6 p10") == [0, 1, 2]
+  expect overall.on("c0 i6 p11") == [0, 1]
+
+  per_step = Funnel { steps: [create, invite, Step { ..pay, within_seconds: 10 }] }
+  expect per_step.on("c0 i50 p60") == [0, 1, 2]
+  expect per_step.on("c0 i50 p61") == [0, 1]
+}
+
+test "the furthest attempt needn't use the first or the last event of a kind" {
+  funnel = Funnel { steps: [create, invite, Step { ..pay, within_seconds: 2 }], within_seconds: 10 }
+  expect funnel.on("c0 i1 c20 i21 i28 c29 p30 c40") == [2, 4, 6]
+}
+
+test "a disqualifying event stops only the attempts that it interrupts" {
+  funnel = Funnel { steps: [create, invite, pay], unless: [:cancel_trial] }
+  expect funnel.on("c0 i1 x2 p3") == [0, 1]
+  expect funnel.on("x0 c1 i2 p3 x4") == [1, 2, 3]
+  expect funnel.on("c0 i1 x2 c3 i4 p5") == [3, 4, 5]
+}
+
+test "a step's disqualifying events apply only just before it" {
+  funnel = Funnel { steps: [create, invite, Step { ..pay, unless: [:cancel_trial] }] }
+  expect funnel.on("c0 x1 i2 p3") == [0, 2, 3]
+  expect funnel.on("c0 i1 x2 p3") == [0, 1]
+  expect funnel.on("c0 i1 x2 i3 p4") == [0, 3, 4]
+}
+
+test "an event doesn't disqualify the attempt that it's a step of" {
+  funnel = Funnel { steps: [create, invite, pay], unless: [:invite_teammate] }
+  expect funnel.on("c0 i1 p2") == [0, 1, 2]
+  expect funnel.on("c0 i1 i2 p3") == [0, 1]
+}
+
+test "of equal attempts, the first to arrive wins, with its steps as late as they can be" {
+  expect Funnel { steps: [create, invite] }.on("c0 c5 i9 c20 i21") == [1, 2]
+}
+
+// Few kinds and short times, so that steps, limits and disqualifying events often meet.
+type Kind = Int where 0 <= it <= 2
+type Short = Int where 0 <= it <= 4
+data DrawnStep { kind: Kind, limit: Short?, unless: Kind? }
+
+fn kinds_of(kind: Kind?) -> List<EventKind> {
+  if kind is some(index) { [EventKind.all[index]] } else { [] }
+}
+
+// The slow model, which lists every valid attempt that begins with `taken`.
+fn attempts_from(funnel: Funnel, events: [Event], taken: Attempt) -> List<Attempt> {
+  var found: List<Attempt> = [taken]
+  step = funnel.steps.get(taken.size) else return found
+  for position, event in events {
+    if event.kind != step.event { continue }
+    if taken.last() is some(last) {
+      if position <= last { continue }
+      if funnel.within_seconds is some(most) and event.at > events[taken[0]].at + most { continue }
+      if step.within_seconds is some(most) and event.at > events[last].at + most { continue }
+      barred = funnel.unless + step.unless
+      if events[last + 1..position].any(between => barred.has(between.kind)) { continue }
+    }
+
+    found.append(attempts_from(funnel, events, taken + [position]))
+  }
+
+  found
+}
+
+test "the search agrees with trying every attempt" (
+  steps: [DrawnStep; 4],
+  limit: Short?,
+  unless: Kind?,
+  drawn: [(Kind, Short); 14],
+) {
+  funnel = Funnel {
+    steps: steps.map(step => Step {
+      event: EventKind.all[step.kind],
+      within_seconds: step.limit,
+      unless: kinds_of(step.unless),
+    }),
+    within_seconds: if limit is some(short) { 3 * short } else { none },
+    unless: kinds_of(unless),
+  }
+
+  var history = History()
+  for (kind, gap) in drawn { history.add(EventKind.all[kind], gap) }
+
+  best = attempts_from(funnel, history.events, [])
+    .max_by(attempt => (attempt.size, -(attempt.last() else 0), attempt.reversed()))
+  expect best == funnel.furthest_attempt(history)
+}
