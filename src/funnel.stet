@@ -45,19 +45,26 @@ spec fn exceeds(elapsed: Int, limit: Seconds?) -> Bool { limit is some(most) and
 // started last. So it has the most time left and the fewest events against it.
 pub fn Funnel.furthest_attempt(self, history: History) -> Attempt {
   claim @is_valid(history.events, result)
+  claim every other: Attempt {
+    if @is_valid(history.events, other) { other.size <= result.size }
+  }
 
-  events = history.events
-
-  // For each step reached so far, the most recent attempt to reach it.
+  // For each step that's been reached so far, this has the most recent attempt to reach it.
   var latest = List<Attempt>()
   var furthest: Attempt = []
-  for position in 0..events.size {
-    // Later steps go first, so that each builds on an attempt from before this event.
-    for step in reverse 0..min(latest.size + 1, @steps.size) {
-      if events[position].kind != @steps[step].event { continue }
-      if step > 0 and not @can_extend(events, latest[step - 1], position) { continue }
+  for position in 0..history.events.size {
+    invariant @is_valid(history.events, furthest) and furthest.size == latest.size
+    invariant every step in 0..@steps.size { @is_latest(history.events, latest, step, position) }
 
-      attempt: Attempt = if step == 0 { [position] } else { latest[step - 1] + [position] }
+    // Later steps go first, so that each builds on an attempt from before this event.
+    for step in reverse 0..@steps.size {
+      invariant @is_valid(history.events, furthest) and furthest.size == latest.size
+      invariant every left in 0..step { @is_latest(history.events, latest, left, position) }
+      invariant every done in step..@steps.size {
+        @is_latest(history.events, latest, done, position + 1)
+      }
+
+      attempt = @attempt_ending_at(history, latest, step, position) else continue
       if step == latest.size {
         furthest = attempt
         latest.push(attempt)
@@ -68,6 +75,50 @@ pub fn Funnel.furthest_attempt(self, history: History) -> Attempt {
   }
 
   furthest
+}
+
+// Says that `latest[step]` is a valid attempt that reaches `step` before position `end`, and that
+// no other such attempt starts later or reaches the step later. It's missing only if there's none.
+spec fn Funnel.is_latest(self, events: [Event], latest: [Attempt], step: Int, end: Int) -> Bool {
+  step >= 0
+    and (step >= latest.size
+      or (latest[step].size == step + 1
+        and latest[step][step] < end
+        and @is_valid(events, latest[step])))
+    and every other: Attempt {
+      if @is_valid(events, other) and step < other.size and other[step] < end {
+        step < latest.size and other[0] <= latest[step][0] and other[step] <= latest[step][step]
+      }
+    }
+}
+
+// Returns the attempt that starts last, of those that reach `step` by the event at `position`.
+fn Funnel.attempt_ending_at(
+  self,
+  history: History,
+  latest: [Attempt],
+  step: Size,
+  position: Size,
+) -> Attempt? {
+  proved require step < @steps.size and position < history.events.size
+  proved require step == 0 or @is_latest(history.events, latest, step - 1, position)
+  claim if result is some(attempt) {
+    step <= latest.size
+      and attempt.size == step + 1
+      and attempt[step] == position
+      and @is_valid(history.events, attempt)
+  }
+
+  claim every other: Attempt {
+    if @is_valid(history.events, other) and step < other.size and other[step] == position {
+      result is some(attempt) and other[0] <= attempt[0]
+    }
+  }
+
+  if step > latest.size or history.events[position].kind != @steps[step].event { return none }
+  if step == 0 { return [position] }
+  previous = latest[step - 1]
+  if @can_extend(history.events, previous, position) { previous + [position] } else { none }
 }
 
 // Returns whether the event at `position` comes in time to be the attempt's next step, with nothing
