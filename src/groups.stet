@@ -1,0 +1,57 @@
+// Sets of visitors, and going through one in portions.
+import bitset { BitSet }
+
+// A full membership. It never changes, and its copies share their memory.
+pub type Group { members: Frozen<BitSet>, pub readonly size: Size }
+
+pub fn Group.new(take members: BitSet) -> Group {
+  size = members.count()
+  Group { members: Frozen.of(members), size }
+}
+
+pub fn Group.everyone(visitors: Size) -> Group { Group(BitSet().complement(visitors)) }
+
+pub fn Group.has(self, visitor: Int) -> Bool { @members.value.has(visitor) }
+
+// A pass through a group. It has given out `taken` members, which are those below `next`.
+pub type Scan { pub readonly group: Group, pub readonly next: Int = 0, pub readonly taken: Int = 0 }
+
+pub fn Scan.new(take group: Group) -> Scan { Scan { group } }
+
+// Returns the next `size` members, or all that are left.
+pub fn Scan.take_portion(edit self, size: Size) -> List<Size> {
+  // No member is skipped or given twice, and nobody else is given.
+  claim every visitor: Size {
+    result.has(visitor) == (@group.has(visitor) and old @next <= visitor < @next)
+  }
+
+  claim every at in 1..result.size { result[at - 1] < result[at] }
+  claim @next >= old @next and identical(@group, old @group)
+  claim result.size == size or (result.size < size and @is_finished())
+
+  var portion = List<Size>()
+  while portion.size < size {
+    invariant every visitor: Size {
+      portion.has(visitor) == (@group.has(visitor) and old @next <= visitor < @next)
+    }
+
+    invariant every at in 1..portion.size { portion[at - 1] < portion[at] }
+    invariant every visitor in portion { visitor < @next }
+    invariant @next >= old @next and portion.size <= size
+
+    member = @group.members.value.first_from(@next) else break
+    portion.push(member)
+    @next = member + 1
+  }
+
+  @taken += portion.size
+  portion
+}
+
+pub fn Scan.is_finished(self) -> Bool {
+  claim if result {
+    every visitor: Size { visitor < @next or not @group.has(visitor) }
+  }
+
+  @group.members.value.first_from(@next) is none
+}
