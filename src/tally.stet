@@ -1,0 +1,73 @@
+// A funnel's running totals, and who dropped out where.
+import bitset { BitSet }
+import ./groups { Group }
+
+// A visitor's depth is how many steps their furthest attempt has.
+pub data Counted { visitor: Size, depth: Size }
+
+pub type Tally {
+  // For each step, how many visitors reached it.
+  pub readonly reached: List<Int>,
+  // For each step, who took all the steps before it, but not this one.
+  pub readonly stopped_before: List<BitSet>,
+  // Who took the first step, but not the last.
+  pub readonly dropped_out: BitSet,
+  // Visitors are added in rising order, and this is the lowest number that's still allowed.
+  pub readonly next_visitor: Int = 0,
+  pub readonly counted: ProofOnly<List<Counted>> = proof_only([]),
+}
+  claim @stopped_before.size == @reached.size
+
+  // A visitor counts once.
+  claim every entry in @counted { entry.visitor < @next_visitor }
+  claim every at in 1..@counted.size { @counted[at - 1].visitor < @counted[at].visitor }
+  claim every step, total in @reached { total == @counted.count(entry => entry.depth > step) }
+
+  // No step has more visitors than the one before.
+  claim every step in 1..@reached.size { @reached[step] <= @reached[step - 1] }
+
+  // A group holds exactly those who dropped out there.
+  claim every step, members in @stopped_before {
+    every visitor: Size {
+      members.has(visitor)
+        == @counted.any(entry => entry.visitor == visitor and entry.depth == step)
+    }
+  }
+  claim every visitor: Size {
+    @dropped_out.has(visitor)
+      == @counted.any(entry => entry.visitor == visitor and 0 < entry.depth < @reached.size)
+  }
+
+pub fn Tally.new(steps: Size) -> Tally {
+  claim result.reached.size == steps and result.counted.is_empty()
+
+  Tally {
+    reached: List.filled(steps, 0),
+    stopped_before: List.filled(steps, BitSet()),
+    dropped_out: BitSet(),
+  }
+}
+
+pub fn Tally.add(edit self, visitor: Size, depth: Size) {
+  require visitor >= @next_visitor and depth <= @reached.size
+  claim @counted == old @counted + [Counted { visitor, depth }]
+
+  for step in 0..depth { @reached[step] += 1 }
+  if depth < @reached.size {
+    @stopped_before[depth].add(visitor)
+    if depth > 0 { @dropped_out.add(visitor) }
+  }
+
+  @next_visitor = visitor + 1
+  @counted = proof_only(@counted + [Counted { visitor, depth }])
+}
+
+// The groups that one funnel makes.
+pub data Dropouts { dropped_out: Group, stopped_before: List<Group> }
+
+pub fn Tally.dropouts(self) -> Dropouts {
+  Dropouts {
+    dropped_out: Group(copy @dropped_out),
+    stopped_before: @stopped_before.map(members => Group(copy members)),
+  }
+}
