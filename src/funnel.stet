@@ -2,8 +2,6 @@
 import json { Json }
 import ./events { Event, EventKind, History, Seconds }
 
-pub const max_steps = 16
-
 // The time limit and the disqualifying events apply between the previous step and this one.
 pub data Step { event: EventKind, within_seconds: Seconds? = none, unless: List<EventKind> = [] }
 pub Step is Json

@@ -10,17 +10,19 @@ data Options is cli.Cli {
   listen: net.Address,                 // where clients connect
   visitors: VisitorCount = 1_000_000,  // how many visitors to make up
   seed: Int = 1,                       // the same seed gives the same histories
+  portion: talk.PortionSize = 20_000,  // how many visitors a call goes through between replies
 }
 
 // The exit code is 2 for a bad option, and 1 for any other failure.
 fn main() {
-  Options { listen: address, visitors, seed } = cli.read<Options>("funnels")
+  Options { listen: address, visitors, seed, portion } = cli.read<Options>("funnels")
+  settings = talk.Settings { source: Dataset { seed, visitors }, portion_size: portion }
   has_listened = listener.serve(
     address.host,
     address.port,
     talk.options,
     port => Console.line("listening on {address.line_with_port(port)}"),
-    connection => talk.handle_connection(edit connection, Dataset { seed, visitors }),
+    connection => talk.handle_connection(edit connection, settings),
     talk.send_goodbye,
   )
   if not has_listened { tasks.quit(1) }

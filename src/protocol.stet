@@ -1,18 +1,39 @@
 // What goes over the wire: one JSON object on each line, in both directions.
 import json { Json }
-import ./events { Event }
+import ./events { Event, EventKind, Seconds }
+import ./funnel { Funnel, Step }
+import ./search { StepTotal }
+
+const max_steps = 16
 
 // The client picks an id for each request, and every reply to it carries that id.
 pub type CallId = Int
 
-pub type Request = history(HistoryRequest)
+pub type Request = funnel(FunnelRequest) | history(HistoryRequest)
 pub Request is Json { tag = :member("op") }
+
+pub type Steps = List<Step>
+  where 1 <= it.size <= max_steps,
+    it[0].within_seconds is none and it[0].unless.is_empty(),
+    "can't begin with a step that has within_seconds or unless"
+
+pub data FunnelRequest {
+  id: CallId,
+  steps: Steps,
+  within_seconds: Seconds? = none,
+  unless: List<EventKind> = [],
+}
+
+pub fn FunnelRequest.question(self) -> Funnel {
+  Funnel { steps: @steps, within_seconds: @within_seconds, unless: @unless }
+}
 
 pub data HistoryRequest { id: CallId, visitor: Size }
 
-pub type Reply = history(HistoryReply) | refused(Problem)
+pub type Reply = progress(Totals) | done(Totals) | history(HistoryReply) | refused(Problem)
 pub Reply is Json { tag = :member("type") }
 
+pub data Totals { id: CallId, searched: Int, total: Int, steps: List<StepTotal> }
 pub data HistoryReply { id: CallId, events: List<Event> }
 pub data Problem { id: CallId?, code: Reason, message: Text }
 
