@@ -4,19 +4,21 @@ import net
 import tasks
 import server/listener
 import ./dataset { Dataset, VisitorCount }
+import ./session { PortionSize }
 import ./talk
 
 data Options is cli.Cli {
   listen: net.Address,                 // where clients connect
   visitors: VisitorCount = 1_000_000,  // how many visitors to make up
   seed: Int = 1,                       // the same seed gives the same histories
-  portion: talk.PortionSize = 20_000,  // how many visitors a call goes through between replies
+  portion: PortionSize = 20_000,       // how many visitors a call goes through between replies
+  pause: Duration = 0s,                // a wait between portions, to follow a call by eye
 }
 
 // The exit code is 2 for a bad option, and 1 for any other failure.
 fn main() {
-  Options { listen: address, visitors, seed, portion } = cli.read<Options>("funnels")
-  settings = talk.Settings { source: Dataset { seed, visitors }, portion_size: portion }
+  Options { listen: address, visitors, seed, portion, pause } = cli.read<Options>("funnels")
+  settings = talk.Settings { source: Dataset { seed, visitors }, portion_size: portion, pause }
   has_listened = listener.serve(
     address.host,
     address.port,

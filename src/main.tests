@@ -1,24 +1,52 @@
 // These tests run the real main on a simulated network and clock.
 import json
-import server/scenarios { write_bytes }
+import server/scenarios { checkpoint, send_sigterm, wait, write_bytes, write_bytes_until }
 import ./protocol { HistoryReply, Problem, Reply, Totals }
 
 const sample = Dataset { seed: 1, visitors: 300 }
 
-// A search of everyone takes three portions.
+// A search of everyone takes three portions, a second apart.
 fn with_server(scenario: fn()) {
   scenarios.run(
     main,
-    settings: ["--listen", "127.0.0.1:8090", "--visitors", "300", "--portion", "100"],
+    settings: [
+      "--listen", "127.0.0.1:8090", "--visitors", "300", "--portion", "100", "--pause", "1s",
+    ],
     scenario,
   )
 }
 
+fn replies_in(received: scenarios.Reply) -> List<Reply> {
+  received.bytes().utf8_lossy().lines().map(line => json.decode_strict<Reply>(line))
+}
+
 // Sends text on the named connection, which stays open, and returns what arrives straight away.
 fn send(connection: Str, text: Str) -> List<Reply> {
-  received = write_bytes(connection, "{text}\n", 100ms).bytes().utf8_lossy()
-  received.lines().map(line => json.decode_strict<Reply>(line))
+  replies_in(write_bytes(connection, "{text}\n", 100ms))
 }
+
+// Returns all that arrives in the next 20 seconds, which is time for a few calls to finish.
+fn receive(connection: Str) -> List<Reply> {
+  replies_in(write_bytes_until(connection, "", 20s, _ => false))
+}
+
+// Sums up each reply in a few words, as in "accepted 1, refused 1 id_in_use".
+fn outline(replies: [Reply]) -> Text {
+  replies
+    .map(reply => {
+      fields = json.parse(reply.line())
+      var words = "{fields.at("type").text()}"
+      if fields.at("id").opt_int() is some(id) { words.add(" {id}") }
+      if fields.at("code").opt_text() is some(code) { words.add(" {code}") }
+      words
+    })
+    .join(", ")
+}
+
+// Sends text, and sums up all that comes of it.
+fn ask(connection: Str, text: Str) -> Text { outline(send(connection, text) + receive(connection)) }
+
+fn cancel(id: Int) -> Text { "\{\"op\":\"cancel\",\"id\":{id}}" }
 
 const signup_steps = `[{"event":"start_trial"},{"event":"create_project"},{"event":"pay"}]`
 
@@ -62,9 +90,54 @@ test "a mistake is refused, and another protocol is hung up on" with scenarios {
 
 test "a funnel streams its totals after each portion" with scenarios {
   with_server(() => {
-    [:progress(first), :progress(second), :done(last)] =
-      send("ann", signup(1)) else panic("wrong replies")
+    replies = send("ann", signup(1)) + receive("ann")
+    [:accepted(_), :progress(first), :progress(second), :done(last)] =
+      replies else panic("wrong replies")
     expect (first.searched, second.searched, last.searched, last.total) == (100, 200, 300, 300)
     expect counts_of(last) == List.filled_by(3, step => visitors_where(depth => depth > step).size)
+  })
+}
+
+test "a connection's calls take turns" with scenarios {
+  with_server(() => {
+    expect ask("ann", "{signup(1)}\n\n{signup(2)}\n{signup(1)}")
+      == "accepted 1, accepted 2, refused 1 id_in_use, "
+        + "progress 1, progress 2, progress 1, progress 2, done 1, done 2"
+  })
+}
+
+test "a canceled call says no more, and only its own connection can cancel it" with scenarios {
+  with_server(() => {
+    expect outline(send("ann", signup(1))) == "accepted 1, progress 1"
+    expect outline(send("bob", cancel(1))) == "refused 1 nothing_to_cancel"
+    expect ask("ann", cancel(1)) == "canceled 1"
+    expect ask("ann", cancel(1)) == "refused 1 nothing_to_cancel"
+  })
+}
+
+test "a connection has at most 64 calls" with scenarios {
+  with_server(() => {
+    replies = send("ann", List.filled_by(65, id => signup(id)).join("\n"))
+    expect outline(replies[63..65]) == "accepted 63, refused 64 too_many_calls"
+  })
+}
+
+test "a client is told why its connection ends" with scenarios {
+  with_server(() => {
+    expect outline(send("long", "\{" + " ".repeat(20_000))) == "goodbye line_too_long"
+
+    _ = ask("quiet", signup(1))
+    wait(1h)
+    expect outline(receive("quiet")) == "goodbye idle"
+  })
+}
+
+test "a shutdown doesn't wait for a search" with scenarios {
+  with_server(() => {
+    _ = send("ann", signup(1))
+    since = checkpoint()
+    send_sigterm()
+    expect since.exit_codes() == [0]
+    expect outline(receive("ann")) == "goodbye shutting_down"
   })
 }

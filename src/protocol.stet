@@ -9,8 +9,19 @@ const max_steps = 16
 // The client picks an id for each request, and every reply to it carries that id.
 pub type CallId = Int
 
-pub type Request = funnel(FunnelRequest) | history(HistoryRequest)
+pub data CallRef { id: CallId }
+pub CallRef is Json
+
+pub type Request = funnel(FunnelRequest) | history(HistoryRequest) | cancel(CallRef)
 pub Request is Json { tag = :member("op") }
+
+pub fn Request.id(self) -> CallId {
+  match self {
+    :funnel(request) => request.id
+    :history(request) => request.id
+    :cancel(call) => call.id
+  }
+}
 
 pub type Steps = List<Step>
   where 1 <= it.size <= max_steps,
@@ -30,16 +41,32 @@ pub fn FunnelRequest.question(self) -> Funnel {
 
 pub data HistoryRequest { id: CallId, visitor: Size }
 
-pub type Reply = progress(Totals) | done(Totals) | history(HistoryReply) | refused(Problem)
+pub type Reply =
+  | accepted(Accepted)
+  | progress(Totals)
+  | done(Totals)
+  | history(HistoryReply)
+  | canceled(CallRef)
+  | refused(Problem)
+  | goodbye(Problem)
+
 pub Reply is Json { tag = :member("type") }
 
+pub data Accepted { id: CallId }
 pub data Totals { id: CallId, searched: Int, total: Int, steps: List<StepTotal> }
 pub data HistoryReply { id: CallId, events: List<Event> }
 pub data Problem { id: CallId?, code: Reason, message: Text }
 
-pub table Reason  | message: Str {
-  bad_request     | "a request is one JSON object on one line"
-  unknown_visitor | "no visitor has that number"
+pub table Reason    | message: Str {
+  bad_request       | "a request is one JSON object on one line"
+  unknown_visitor   | "no visitor has that number"
+  id_in_use         | "another call on this connection has that id"
+  too_many_calls    | "this connection has too many calls"
+  nothing_to_cancel | "no unfinished call on this connection has that id"
+  server_full       | "the server has no room, so try later"
+  shutting_down     | "the server is shutting down"
+  idle              | "the connection was silent for too long"
+  line_too_long     | "the request is too long"
 }
 
 pub fn Reason.problem(self, id: CallId?) -> Problem {
@@ -49,12 +76,9 @@ pub fn Reason.problem(self, id: CallId?) -> Problem {
 // Unknown fields are refused, since ignoring a misspelled time limit would give a wrong count.
 pub fn parse_request(line: [u8]) -> Request fails Problem {
   json.decode_strict<Request>(line) catch e {
-    id = json.try_decode<Envelope>(line.utf8_lossy())?.id
+    id = json.try_decode<CallRef>(line.utf8_lossy())?.id
     fail Problem { id, code: :bad_request, message: e.public_message() }
   }
 }
-
-// Just enough of a bad request to say which one it was.
-data Envelope is Json { id: CallId }
 
 pub fn Reply.line(self) -> Text { json.encode(self) + "\n" }

@@ -1,65 +1,78 @@
-// Handles one connection: it reads each request, and sends the replies.
+// Handles one connection: it reads each request, and works on the calls in between. Nothing is
+// queued for a client that reads slowly. Its calls just wait for it.
 import net
-import server/listener
+import tasks
+import server/listener { Connection, EndReason }
 import ./dataset { Dataset }
-import ./groups { Group }
-import ./protocol { FunnelRequest, HistoryReply, HistoryRequest, Reason, Reply, Totals }
-import ./search { Search }
+import ./protocol { Reason, Reply }
+import ./session { PortionSize, Session }
 
 const max_line_size = 16 << 10
+const idle_timeout = 1h  // People think between questions.
+const never_woken = tasks.Notify.new()
 
 pub const options: listener.Options = listener.Options {
   files_per_connection: 0,
+  idle_timeout,
+  read_timeout: 60s,
   shutdown_timeout: 4s,
 }
 
-pub type PortionSize = Int where 1 <= it <= 100_000
-pub data Settings { source: Dataset, portion_size: PortionSize }
+pub data Settings { source: Dataset, portion_size: PortionSize, pause: Duration }
 
-pub fn handle_connection(edit connection: listener.Connection, settings: Settings) {
+pub fn handle_connection(edit connection: Connection, settings: Settings) {
+  var calls = Session(settings.source, settings.portion_size)
   loop {
+    connection.idle_timeout = if calls.has_running_calls() { forever } else { idle_timeout }
     connection.mark_idle()
-    line = connection.read_line(max_line_size)
-    answer(edit connection, line, settings)
+    has_work = calls.has_running_calls()
+    input = connection.read_line_or(max_line_size, never_woken, () => has_work) catch :closed {
+      return finish_calls(edit connection, edit calls, settings.pause)
+    }
+
+    line = input else {
+      work(edit connection, edit calls, settings.pause)
+      continue
+    }
+
+    if line.trim().is_empty() { continue }
+    connection.send(answer(edit calls, line).line())
 
     // A mistake in a request is forgiven, but this client may be speaking some other protocol.
     if not line.trim_start().starts_with("\{") { return }
   }
 }
 
-fn answer(edit connection: listener.Connection, line: [u8], settings: Settings) {
-  request = protocol.parse_request(line) catch problem {
-    return connection.send(Reply.refused(problem).line())
-  }
+fn answer(edit calls: Session, line: [u8]) -> Reply {
+  request = protocol.parse_request(line) catch problem { return :refused(problem) }
+  calls.answer(request)
+}
 
-  match request {
-    :funnel(asked) => stream_totals(edit connection, asked, settings)
-    :history(asked) => connection.send(history_reply(asked, settings.source).line())
+fn work(edit connection: Connection, edit calls: Session, pause: Duration) {
+  reply = calls.take_turn() catch _ { fail EndReason.draining }
+  if reply is some(news) { connection.send(news.line()) }
+  connection.flush()
+  connection.mark_idle()
+
+  if calls.has_running_calls() and tasks.sleep(pause) is not :woke { fail EndReason.draining }
+}
+
+// A client that has closed its sending side may still be reading. If it's gone, a send fails.
+fn finish_calls(edit connection: Connection, edit calls: Session, pause: Duration) {
+  while calls.has_running_calls() {
+    if listener.is_draining() { fail EndReason.draining }
+    work(edit connection, edit calls, pause)
   }
 }
 
-fn stream_totals(edit connection: listener.Connection, request: FunnelRequest, settings: Settings) {
-  var work = Search(settings.source, request.question(), Group.everyone(settings.source.visitors))
-  loop {
-    work.advance(settings.portion_size) catch _ { fail listener.EndReason.draining }
-    totals = Totals {
-      id: request.id,
-      searched: work.scan.taken,
-      total: work.scan.group.size,
-      steps: work.totals(),
-    }
-
-    if work.scan.is_finished() { return connection.send(Reply.done(totals).line()) }
-    connection.send(Reply.progress(totals).line())
-  }
-}
-
-fn history_reply(request: HistoryRequest, source: Dataset) -> Reply {
-  if request.visitor >= source.visitors {
-    return :refused(Reason.unknown_visitor.problem(request.id))
+pub fn send_goodbye(socket: net.Conn, ending: EndReason) {
+  reason: Reason = match ending {
+    :full => :server_full
+    :draining => :shutting_down
+    :idle => :idle
+    :too_long => :line_too_long
+    :stopped(_) | :closed | :aborted => return
   }
 
-  :history(HistoryReply { id: request.id, events: source.history(request.visitor).events })
+  _ = Net.write(socket, Reply.goodbye(reason.problem(none)).line())
 }
-
-pub fn send_goodbye(_socket: net.Conn, _reason: listener.EndReason) {}
