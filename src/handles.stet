@@ -1,0 +1,46 @@
+// The names that clients have for groups.
+import codec
+import ./groups { Group }
+import ./tally { Dropouts }
+
+// Names one funnel's groups. Whoever has it may use them, so it mustn't be guessable.
+pub type Token = Text
+
+pub fn new_token() -> Token { codec.hex(Random.bytes(16)) }
+
+// "TOKEN" is all who dropped out, and "TOKEN.2" is those who took exactly two steps.
+pub data Handle { token: Token, depth: Size? = none }
+
+pub Handle is Shown {
+  fn text(self) -> Text {
+    if @depth is some(depth) { "{@token}.{depth}" } else { @token }
+  }
+}
+
+pub Handle is FromText {
+  misfit = "must be a group's handle"
+
+  fn read(text: Str) -> Handle? {
+    (token, suffix) = text.cut('.')
+    digits = suffix else return Handle { token }
+    Handle { token, depth: try Size.of(try digits.parse_digits(10)) }
+  }
+}
+
+// Returns whether a funnel with this many steps has such a group.
+pub fn Handle.fits(self, steps: Size) -> Bool {
+  if @depth is some(depth) { depth < steps } else { true }
+}
+
+pub fn Handle.pick(self, dropouts: Dropouts) -> Group {
+  require @fits(dropouts.stopped_before.size)
+
+  if @depth is some(depth) { dropouts.stopped_before[depth] } else { dropouts.dropped_out }
+}
+
+test "a handle reads back" (depth: Size?) {
+  handle = Handle { token: "9f", depth }
+  expect Handle.read("{handle}") == handle
+}
+
+expect Handle.read(each("9f.", "9f.x", "9f.-1", "9f.1.2", "9f.99999999999999999999")) is none
