@@ -4,6 +4,7 @@ import net
 import tasks
 import server/listener
 import ./dataset { Dataset, VisitorCount }
+import ./registry { Groups }
 import ./session { PortionSize }
 import ./talk
 
@@ -19,13 +20,15 @@ data Options is cli.Cli {
 fn main() {
   Options { listen: address, visitors, seed, portion, pause } = cli.read<Options>("funnels")
   settings = talk.Settings { source: Dataset { seed, visitors }, portion_size: portion, pause }
-  has_listened = listener.serve(
-    address.host,
-    address.port,
-    talk.options,
-    port => Console.line("listening on {address.line_with_port(port)}"),
-    connection => talk.handle_connection(edit connection, settings),
-    talk.send_goodbye,
-  )
-  if not has_listened { tasks.quit(1) }
+  with Groups = registry.new() {
+    has_listened = listener.serve(
+      address.host,
+      address.port,
+      talk.options,
+      port => Console.line("listening on {address.line_with_port(port)}"),
+      connection => talk.handle_connection(edit connection, settings),
+      talk.send_goodbye,
+    )
+    if not has_listened { tasks.quit(1) }
+  }
 }

@@ -1,7 +1,8 @@
 // These tests run the real main on a simulated network and clock.
 import json
-import server/scenarios { checkpoint, send_sigterm, wait, write_bytes, write_bytes_until }
-import ./protocol { HistoryReply, Problem, Reply, Totals }
+import tasks
+import server/scenarios { checkpoint, close, send_sigterm, wait, write_bytes, write_bytes_until }
+import ./protocol { Accepted, HistoryReply, Problem, Reply, Totals }
 
 const sample = Dataset { seed: 1, visitors: 300 }
 
@@ -139,5 +140,127 @@ test "a shutdown doesn't wait for a search" with scenarios {
     send_sigterm()
     expect since.exit_codes() == [0]
     expect outline(receive("ann")) == "goodbye shutting_down"
+  })
+}
+
+// Starts a funnel on an idle connection, and returns the handle of all who drop out.
+fn start(connection: Str, request: Str) -> Text {
+  [:accepted(Accepted { dropped_out: some(handle), .. }), ..] =
+    send(connection, request) else panic("it wasn't accepted")
+  "{handle}"
+}
+
+fn among(handle: Str) -> Text { ",\"group\":\"{handle}\"" }
+
+fn release(id: Int) -> Text { "\{\"op\":\"release\",\"id\":{id}}" }
+
+// Asking `signup` again of its own dropouts finds all of them, and none who paid.
+fn expect_all_dropouts(replies: [Reply]) {
+  [.., :done(totals)] = replies else panic("it didn't finish")
+  dropouts = visitors_where(depth => depth is 1 | 2).size
+  expect totals.total == dropouts
+  expect counts_of(totals) == [dropouts, visitors_where(depth => depth == 2).size, 0]
+}
+
+test "a call on an unfinished group waits for its full membership" with scenarios {
+  with_server(() => {
+    handle = start("ann", signup(1))
+    expect outline(send("bob", signup(1, among(handle)))) == "accepted 1"
+    expect_all_dropouts(receive("bob"))
+
+    // Now that it's finished, there's no wait.
+    replies = send("cy", signup(1, among(handle)))
+    expect replies.size == 2
+    expect_all_dropouts(replies + receive("cy"))
+  })
+}
+
+test "a call can wait for a group on its own connection" with scenarios {
+  with_server(() => {
+    handle = start("ann", signup(1))
+    expect ask("ann", signup(2, among("{handle}.1"))) == "accepted 2, progress 1, done 1, done 2"
+  })
+}
+
+test "canceling a group fails the whole chain of calls that wait for it" with scenarios {
+  with_server(() => {
+    first = start("ann", signup(1))
+    second = start("bob", signup(2, among(first)))
+    third = start("bob", signup(3, among("{second}.0")))
+    _ = start("cy", signup(4, among(third)))
+
+    expect ask("ann", cancel(1)) == "canceled 1"
+    expect outline(receive("bob")) == "failed 2 group_canceled, failed 3 group_canceled"
+    expect outline(receive("cy")) == "failed 4 group_canceled"
+    for handle in [first, second, third] {
+      expect outline(send("cy", signup(4, among(handle)))) == "refused 4 unknown_group"
+    }
+  })
+}
+
+test "canceling a waiting call leaves its source alone" with scenarios {
+  with_server(() => {
+    first = start("ann", signup(1))
+    second = start("bob", signup(2, among(first)))
+    _ = start("cy", signup(3, among(second)))
+
+    expect ask("bob", cancel(2)) == "canceled 2"
+    expect outline(receive("cy")) == "failed 3 group_canceled"
+    expect outline(receive("ann")) == "progress 1, done 1"
+  })
+}
+
+test "a lost connection cancels its unfinished groups" with scenarios {
+  with_server(() => {
+    handle = start("ann", "{signup(1)}\n{signup(2)}")
+    _ = start("bob", signup(1, among(handle)))
+    close("ann")
+    expect outline(receive("bob")) == "failed 1 group_canceled"
+  })
+}
+
+test "a release frees the id and the handles, and spares calls that have begun" with scenarios {
+  with_server(() => {
+    handle = start("ann", signup(1))
+    expect ask("ann", release(1)) == "refused 1 nothing_to_release, progress 1, done 1"
+    expect ask("ann", "{cancel(1)}\n{signup(1)}")
+      == "refused 1 nothing_to_cancel, refused 1 id_in_use"
+    expect ask("bob", release(1)) == "refused 1 nothing_to_release"
+
+    _ = start("bob", signup(1, among(handle)))
+    expect outline(send("ann", release(1))) == "released 1"
+    expect_all_dropouts(receive("bob"))
+    expect ask("ann", signup(1, among(handle))) == "refused 1 unknown_group"
+  })
+}
+
+test "a question about an empty group is answered at once" with scenarios {
+  with_server(() => {
+    dropouts = start("bob", signup(1, among(start("ann", signup(1)))))
+    _ = receive("bob")
+    [_, :done(totals)] = send("bob", signup(2, among("{dropouts}.0"))) else panic("wrong replies")
+    expect totals.total == 0 and counts_of(totals) == [0, 0, 0]
+  })
+}
+
+test "when a cancel races with a group's users and its finish, all get the same outcome"
+    with scenarios {
+  with_server(() => {
+    handle = start("client-0", signup(1))
+    wait(each(800ms, 1800ms, 1900ms, 2s))
+    heard = simulate(only: [], () => tasks.map_index(3, client => {
+      request = if client == 0 { cancel(1) } else { signup(1, among(handle)) }
+      send("client-{client}", request) + receive("client-{client}")
+    }))
+
+    was_canceled = heard[0].any(reply => reply is :canceled(_))
+    expect was_canceled != heard[0].any(reply => reply is :done(_))
+    for replies in heard[1..] {
+      if was_canceled {
+        expect outline(replies) is "accepted 1, failed 1 group_canceled" | "refused 1 unknown_group"
+      } else {
+        expect_all_dropouts(replies)
+      }
+    }
   })
 }

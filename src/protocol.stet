@@ -2,6 +2,7 @@
 import json { Json }
 import ./events { Event, EventKind, Seconds }
 import ./funnel { Funnel, Step }
+import ./handles { Handle }
 import ./search { StepTotal }
 
 const max_steps = 16
@@ -12,14 +13,19 @@ pub type CallId = Int
 pub data CallRef { id: CallId }
 pub CallRef is Json
 
-pub type Request = funnel(FunnelRequest) | history(HistoryRequest) | cancel(CallRef)
+pub type Request =
+  | funnel(FunnelRequest)
+  | history(HistoryRequest)
+  | cancel(CallRef)
+  | release(CallRef)
+
 pub Request is Json { tag = :member("op") }
 
 pub fn Request.id(self) -> CallId {
   match self {
     :funnel(request) => request.id
     :history(request) => request.id
-    :cancel(call) => call.id
+    :cancel(call) | :release(call) => call.id
   }
 }
 
@@ -30,6 +36,7 @@ pub type Steps = List<Step>
 
 pub data FunnelRequest {
   id: CallId,
+  group: Handle? = none,  // Without one, the question is about everyone.
   steps: Steps,
   within_seconds: Seconds? = none,
   unless: List<EventKind> = [],
@@ -47,26 +54,31 @@ pub type Reply =
   | done(Totals)
   | history(HistoryReply)
   | canceled(CallRef)
+  | released(CallRef)
+  | failed(Problem)  // ends a call that was accepted
   | refused(Problem)
   | goodbye(Problem)
 
 pub Reply is Json { tag = :member("type") }
 
-pub data Accepted { id: CallId }
+pub data Accepted { id: CallId, dropped_out: Handle? = none, stopped_before: List<Handle>? = none }
 pub data Totals { id: CallId, searched: Int, total: Int, steps: List<StepTotal> }
 pub data HistoryReply { id: CallId, events: List<Event> }
 pub data Problem { id: CallId?, code: Reason, message: Text }
 
-pub table Reason    | message: Str {
-  bad_request       | "a request is one JSON object on one line"
-  unknown_visitor   | "no visitor has that number"
-  id_in_use         | "another call on this connection has that id"
-  too_many_calls    | "this connection has too many calls"
-  nothing_to_cancel | "no unfinished call on this connection has that id"
-  server_full       | "the server has no room, so try later"
-  shutting_down     | "the server is shutting down"
-  idle              | "the connection was silent for too long"
-  line_too_long     | "the request is too long"
+pub table Reason     | message: Str {
+  bad_request        | "a request is one JSON object on one line"
+  unknown_visitor    | "no visitor has that number"
+  id_in_use          | "another call on this connection has that id"
+  too_many_calls     | "this connection has too many calls"
+  nothing_to_cancel  | "no unfinished call on this connection has that id"
+  nothing_to_release | "no finished funnel on this connection has that id"
+  unknown_group      | "that group was canceled or released, or never existed"
+  group_canceled     | "the group that this call was waiting for was canceled"
+  server_full        | "the server has no room, so try later"
+  shutting_down      | "the server is shutting down"
+  idle               | "the connection was silent for too long"
+  line_too_long      | "the request is too long"
 }
 
 pub fn Reason.problem(self, id: CallId?) -> Problem {

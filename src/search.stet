@@ -6,13 +6,13 @@ import ./delays { Delays }
 import ./events { EventKind, History, Seconds }
 import ./funnel { Funnel }
 import ./groups { Group, Scan }
-import ./tally { Tally }
+import ./tally { Dropouts, Tally }
 
 pub type Search {
   source: Dataset,
   question: Funnel,
   pub readonly scan: Scan,
-  pub readonly tally: Tally,
+  tally: Tally,
   delays: List<Delays>,  // One for each step. The first step's stays empty.
 }
 
@@ -62,4 +62,11 @@ pub fn Search.totals(self) -> List<StepTotal> {
     visitors: @tally.reached[step],
     median_delay_seconds: @delays[step].median(),
   })
+}
+
+// This is the only way to a search's groups, so nobody sees part of one.
+pub fn Search.dropouts(self) -> Dropouts {
+  proved require @scan.is_finished()
+
+  @tally.dropouts()
 }

@@ -1,44 +1,85 @@
 // One connection's calls. They take turns, a portion each, so a long one holds up no other.
+import shared_state
+import tasks
 import ./dataset { Dataset }
+import ./funnel { Funnel }
 import ./groups { Group }
+import ./handles { Handle }
 import ./protocol {
   Accepted, CallId, CallRef, FunnelRequest, HistoryReply, HistoryRequest, Reason, Reply, Request,
   Totals,
 }
+import ./registry { ClientId, Groups, Notice }
 import ./search { Search }
 
 const max_calls = 64
 
 pub type PortionSize = Int where 1 <= it <= 100_000
 
+data Waiting { id: CallId, handle: Handle, question: Funnel }
 data Running { id: CallId, work: Search }
 
-pub type Session { source: Dataset, portion_size: PortionSize, running: Deque<Running> = Deque() }
+// However the connection ends, its groups are withdrawn, so nobody is left waiting for them.
+pub unique type Session {
+  client: ClientId,
+  source: Dataset,
+  portion_size: PortionSize,
+  waiting: List<Waiting> = [],
+  running: Deque<Running> = Deque(),
+  finished: Set<CallId> = Set(),  // These funnels keep their ids until their groups are released.
+} cleanup leave(client)
 
 pub fn Session.new(source: Dataset, portion_size: PortionSize) -> Session {
-  Session { source, portion_size }
+  Session { client: shared_state.change(Groups, (state, _) => state.join()), source, portion_size }
+}
+
+fn leave(client: ClientId) {
+  shared_state.change(Groups, (state, tx) => state.leave(edit tx, client))
 }
 
 // Returns the request's first reply. A request that's refused changes nothing.
 pub fn Session.answer(edit self, request: Request) -> Reply {
-  {
-    match request {
-      :funnel(asked) => @start_funnel(asked)
-      :history(asked) => @history(asked)
-      :cancel(call) => @cancel(call.id)
-    }
-  } catch reason {
-    :refused(reason.problem(request.id()))
+  @carry_out(request) catch reason { :refused(reason.problem(request.id())) }
+}
+
+fn Session.carry_out(edit self, request: Request) -> Reply fails Reason {
+  match request {
+    :funnel(asked) => @start_funnel(asked)
+    :history(asked) => @history(asked)
+    :cancel(call) => @cancel(call.id)
+    :release(call) => @release(call.id)
   }
 }
 
 fn Session.start_funnel(edit self, request: FunnelRequest) -> Reply fails Reason {
-  @check_unused(request.id)
-  if @running.size >= max_calls { fail Reason.too_many_calls }
+  // A call's own handles are made after it has named its group, so no calls can wait in a circle.
+  @start(request.id, request.group, request.question())
 
-  work = Search(@source, request.question(), Group.everyone(@source.visitors))
-  @running.push_back(Running { id: request.id, work })
-  :accepted(Accepted { id: request.id })
+  token = handles.new_token()
+  steps = request.steps.size
+  shared_state.change(Groups, (state, _) => state.promise(@client, request.id, token, steps))
+  :accepted(Accepted {
+    id: request.id,
+    dropped_out: Handle { token },
+    stopped_before: List.filled_by(steps, depth => Handle { token, depth }),
+  })
+}
+
+// Takes on a call about a group, or about everyone.
+fn Session.start(edit self, id: CallId, about: Handle?, question: Funnel) fails Reason {
+  @check_unused(id)
+  if @waiting.size + @running.size + @finished.size >= max_calls { fail Reason.too_many_calls }
+
+  handle = about else return @run(id, question, Group.everyone(@source.visitors))
+  match shared_state.change(Groups, (state, _) => state.look_up(@client, handle)) {
+    :ready(group) => @run(id, question, group)
+    :pending => @waiting.push(Waiting { id, handle, question })
+    :unknown => fail Reason.unknown_group
+  }
+}
+
+fn Session.run(edit self, id: CallId, question: Funnel, group: Group) {
+  @running.push_back(Running { id, work: Search(@source, question, group) })
 }
 
 fn Session.history(self, request: HistoryRequest) -> Reply fails Reason {
@@ -49,28 +90,89 @@ fn Session.history(self, request: HistoryRequest) -> Reply fails Reason {
 
 fn Session.cancel(edit self, id: CallId) -> Reply fails Reason {
   if not @is_unfinished(id) { fail Reason.nothing_to_cancel }
-  @running.retain(call => call.id != id)
+  @forget(id)
   :canceled(CallRef { id })
 }
 
-fn Session.check_unused(self, id: CallId) fails Reason {
-  if @is_unfinished(id) { fail Reason.id_in_use }
+fn Session.release(edit self, id: CallId) -> Reply fails Reason {
+  if not @finished.has(id) { fail Reason.nothing_to_release }
+  @forget(id)
+  :released(CallRef { id })
 }
 
-fn Session.is_unfinished(self, id: CallId) -> Bool { @running.any(call => call.id == id) }
+// Ends a call and withdraws its groups, which fails any calls that are waiting for them.
+fn Session.forget(edit self, id: CallId) {
+  @waiting.retain(call => call.id != id)
+  @running.retain(call => call.id != id)
+  @finished.swap_remove(id)
+  shared_state.change(Groups, (state, tx) => state.withdraw(edit tx, @client, id))
+}
+
+fn Session.check_unused(self, id: CallId) fails Reason {
+  if @is_unfinished(id) or @finished.has(id) { fail Reason.id_in_use }
+}
+
+fn Session.is_unfinished(self, id: CallId) -> Bool {
+  @waiting.any(call => call.id == id) or @running.any(call => call.id == id)
+}
 
 pub fn Session.has_running_calls(self) -> Bool { not @running.is_empty() }
 
-// Does a portion of the call whose turn it is, and returns what to tell the client. It returns none
-// if no call is running.
-pub fn Session.take_turn(edit self) -> Reply? fails search.Interrupted {
-  var call = try @running.pop_front()
+pub fn Session.has_unfinished_calls(self) -> Bool {
+  @has_running_calls() or not @waiting.is_empty()
+}
+
+// Returns whether `take_turn` has anything to do.
+pub fn Session.has_work(self) -> Bool {
+  @has_running_calls() or shared_state.read(Groups, state => state.has_notices(@client))
+}
+
+// This is woken when another connection gives this one work.
+pub fn Session.work_added(self) -> tasks.Notify { registry.notice_key(@client) }
+
+// Starts or fails the calls whose wait is over, and then does a portion of the call whose turn it
+// is. Returns what to tell the client.
+pub fn Session.take_turn(edit self) -> List<Reply> fails search.Interrupted {
+  var replies = List<Reply>()
+  for notice in shared_state.change(Groups, (state, _) => state.take_notices(@client)) {
+    replies.append(@end_waits(notice))
+  }
+
+  if @running.pop_front() is some(call) { replies.push(@advance(call)) }
+  replies
+}
+
+fn Session.end_waits(edit self, notice: Notice) -> List<Reply> {
+  ended = @waiting.filter(call => call.handle.token == notice.token)
+  @waiting.retain(call => call.handle.token != notice.token)
+  match notice.outcome {
+    :complete(dropouts) => {
+      for call in ended { @run(call.id, call.question, call.handle.pick(dropouts)) }
+      []
+    }
+    :canceled => {
+      for call in ended { @forget(call.id) }
+      ended.map(call => Reply.failed(Reason.group_canceled.problem(call.id)))
+    }
+  }
+}
+
+fn Session.advance(edit self, take call: Running) -> Reply fails search.Interrupted {
   call.work.advance(@portion_size)
   totals = totals_of(call.id, call.work)
-  if call.work.scan.is_finished() { return :done(totals) }
+  if not call.work.scan.is_finished() {
+    @running.push_back(call)
+    return :progress(totals)
+  }
 
-  @running.push_back(call)
-  :progress(totals)
+  @publish(call.id, call.work)
+  :done(totals)
+}
+
+fn Session.publish(edit self, id: CallId, work: Search) {
+  dropouts = work.dropouts()
+  shared_state.change(Groups, (state, tx) => state.fulfill(edit tx, @client, id, dropouts))
+  @finished.add(id)
 }
 
 fn totals_of(id: CallId, work: Search) -> Totals {

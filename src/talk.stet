@@ -9,7 +9,6 @@ import ./session { PortionSize, Session }
 
 const max_line_size = 16 << 10
 const idle_timeout = 1h  // People think between questions.
-const never_woken = tasks.Notify.new()
 
 pub const options: listener.Options = listener.Options {
   files_per_connection: 0,
@@ -23,10 +22,13 @@ pub data Settings { source: Dataset, portion_size: PortionSize, pause: Duration 
 pub fn handle_connection(edit connection: Connection, settings: Settings) {
   var calls = Session(settings.source, settings.portion_size)
   loop {
-    connection.idle_timeout = if calls.has_running_calls() { forever } else { idle_timeout }
+    connection.idle_timeout = if calls.has_unfinished_calls() { forever } else { idle_timeout }
     connection.mark_idle()
-    has_work = calls.has_running_calls()
-    input = connection.read_line_or(max_line_size, never_woken, () => has_work) catch :closed {
+    input = connection.read_line_or(
+      max_line_size,
+      calls.work_added(),
+      () => calls.has_work(),
+    ) catch :closed {
       return finish_calls(edit connection, edit calls, settings.pause)
     }
 
@@ -49,8 +51,8 @@ fn answer(edit calls: Session, line: [u8]) -> Reply {
 }
 
 fn work(edit connection: Connection, edit calls: Session, pause: Duration) {
-  reply = calls.take_turn() catch _ { fail EndReason.draining }
-  if reply is some(news) { connection.send(news.line()) }
+  replies = calls.take_turn() catch _ { fail EndReason.draining }
+  for reply in replies { connection.send(reply.line()) }
   connection.flush()
   connection.mark_idle()
 
@@ -59,8 +61,9 @@ fn work(edit connection: Connection, edit calls: Session, pause: Duration) {
 
 // A client that has closed its sending side may still be reading. If it's gone, a send fails.
 fn finish_calls(edit connection: Connection, edit calls: Session, pause: Duration) {
-  while calls.has_running_calls() {
+  while calls.has_unfinished_calls() {
     if listener.is_draining() { fail EndReason.draining }
+    _ = connection.wait_for(calls.work_added(), 1s, () => calls.has_work())
     work(edit connection, edit calls, pause)
   }
 }
