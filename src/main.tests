@@ -264,3 +264,55 @@ test "when a cancel races with a group's users and its finish, all get the same 
     }
   })
 }
+
+fn members(id: Int, handle: Str, more: Str = "") -> Text {
+  "\{\"op\":\"members\",\"id\":{id}{among(handle)}{more}}"
+}
+
+// Joins a listing's portions, of which only the last may say that there's no more.
+fn listed(connection: Str, request: Str) -> List<Size> {
+  replies = send(connection, request) + receive(connection)
+  expect replies is [:accepted(_), _, ..]
+
+  var visitors = List<Size>()
+  for at in 1..replies.size {
+    :members(portion) = replies[at] else panic("a wrong reply")
+    expect portion.visitors.size <= 100 and portion.more == (at < replies.size - 1)
+    visitors.extend(portion.visitors)
+  }
+
+  visitors
+}
+
+test "each handle lists exactly its visitors, even if it's asked early" with scenarios {
+  with_server(() => {
+    handle = start("ann", signup(1))
+    expect listed("bob", members(1, handle)) == visitors_where(depth => depth is 1 | 2)
+    for steps in 0..3 {
+      expect listed("bob", members(1, "{handle}.{steps}"))
+        == visitors_where(depth => depth == steps)
+    }
+
+    expect ask("bob", members(1, "{handle}.3")) == "refused 1 unknown_group"
+  })
+}
+
+test "a listing stops at its limit" with scenarios {
+  with_server(() => {
+    handle = start("ann", signup(1))
+    outsiders = visitors_where(depth => depth == 0)
+    expect outsiders.size > 101
+    for limit in [0, 1, 100, 101, 5000] {
+      expect listed("bob", members(1, "{handle}.0", ",\"limit\":{limit}"))
+        == outsiders.first_items(limit)
+    }
+  })
+}
+
+test "a listing fails if its group is canceled" with scenarios {
+  with_server(() => {
+    _ = send("bob", members(1, start("ann", signup(1))))
+    _ = send("ann", cancel(1))
+    expect outline(receive("bob")) == "failed 1 group_canceled"
+  })
+}

@@ -15,6 +15,7 @@ pub CallRef is Json
 
 pub type Request =
   | funnel(FunnelRequest)
+  | members(MembersRequest)
   | history(HistoryRequest)
   | cancel(CallRef)
   | release(CallRef)
@@ -24,6 +25,7 @@ pub Request is Json { tag = :member("op") }
 pub fn Request.id(self) -> CallId {
   match self {
     :funnel(request) => request.id
+    :members(request) => request.id
     :history(request) => request.id
     :cancel(call) | :release(call) => call.id
   }
@@ -46,12 +48,14 @@ pub fn FunnelRequest.question(self) -> Funnel {
   Funnel { steps: @steps, within_seconds: @within_seconds, unless: @unless }
 }
 
+pub data MembersRequest { id: CallId, group: Handle, limit: Size? = none }
 pub data HistoryRequest { id: CallId, visitor: Size }
 
 pub type Reply =
   | accepted(Accepted)
   | progress(Totals)
   | done(Totals)
+  | members(Members)
   | history(HistoryReply)
   | canceled(CallRef)
   | released(CallRef)
@@ -63,6 +67,7 @@ pub Reply is Json { tag = :member("type") }
 
 pub data Accepted { id: CallId, dropped_out: Handle? = none, stopped_before: List<Handle>? = none }
 pub data Totals { id: CallId, searched: Int, total: Int, steps: List<StepTotal> }
+pub data Members { id: CallId, total: Int, visitors: List<Size>, more: Bool }
 pub data HistoryReply { id: CallId, events: List<Event> }
 pub data Problem { id: CallId?, code: Reason, message: Text }
 

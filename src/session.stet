@@ -3,11 +3,11 @@ import shared_state
 import tasks
 import ./dataset { Dataset }
 import ./funnel { Funnel }
-import ./groups { Group }
+import ./groups { Group, Scan }
 import ./handles { Handle }
 import ./protocol {
-  Accepted, CallId, CallRef, FunnelRequest, HistoryReply, HistoryRequest, Reason, Reply, Request,
-  Totals,
+  Accepted, CallId, CallRef, FunnelRequest, HistoryReply, HistoryRequest, Members, MembersRequest,
+  Reason, Reply, Request, Totals,
 }
 import ./registry { ClientId, Groups, Notice }
 import ./search { Search }
@@ -16,8 +16,11 @@ const max_calls = 64
 
 pub type PortionSize = Int where 1 <= it <= 100_000
 
-data Waiting { id: CallId, handle: Handle, question: Funnel }
-data Running { id: CallId, work: Search }
+type Question = funnel(Funnel) | members(limit: Size?)
+type Work = searching(Search) | listing(scan: Scan, wanted: Size)
+
+data Waiting { id: CallId, handle: Handle, question: Question }
+data Running { id: CallId, work: Work }
 
 // However the connection ends, its groups are withdrawn, so nobody is left waiting for them.
 pub unique type Session {
@@ -45,6 +48,7 @@ pub fn Session.answer(edit self, request: Request) -> Reply {
 fn Session.carry_out(edit self, request: Request) -> Reply fails Reason {
   match request {
     :funnel(asked) => @start_funnel(asked)
+    :members(asked) => @start_members(asked)
     :history(asked) => @history(asked)
     :cancel(call) => @cancel(call.id)
     :release(call) => @release(call.id)
@@ -53,7 +57,7 @@ fn Session.carry_out(edit self, request: Request) -> Reply fails Reason {
 
 fn Session.start_funnel(edit self, request: FunnelRequest) -> Reply fails Reason {
   // A call's own handles are made after it has named its group, so no calls can wait in a circle.
-  @start(request.id, request.group, request.question())
+  @start(request.id, request.group, :funnel(request.question()))
 
   token = handles.new_token()
   steps = request.steps.size
@@ -65,8 +69,13 @@ fn Session.start_funnel(edit self, request: FunnelRequest) -> Reply fails Reason
   })
 }
 
+fn Session.start_members(edit self, request: MembersRequest) -> Reply fails Reason {
+  @start(request.id, request.group, :members(request.limit))
+  :accepted(Accepted { id: request.id })
+}
+
 // Takes on a call about a group, or about everyone.
-fn Session.start(edit self, id: CallId, about: Handle?, question: Funnel) fails Reason {
+fn Session.start(edit self, id: CallId, about: Handle?, question: Question) fails Reason {
   @check_unused(id)
   if @waiting.size + @running.size + @finished.size >= max_calls { fail Reason.too_many_calls }
 
@@ -78,8 +87,13 @@ fn Session.start(edit self, id: CallId, about: Handle?, question: Funnel) fails 
   }
 }
 
-fn Session.run(edit self, id: CallId, question: Funnel, group: Group) {
-  @running.push_back(Running { id, work: Search(@source, question, group) })
+fn Session.run(edit self, id: CallId, question: Question, group: Group) {
+  work: Work = match question {
+    :funnel(asked) => :searching(Search(@source, asked, group))
+    :members(limit) => :listing(Scan(group), min(limit else group.size, group.size))
+  }
+
+  @running.push_back(Running { id, work })
 }
 
 fn Session.history(self, request: HistoryRequest) -> Reply fails Reason {
@@ -158,23 +172,39 @@ fn Session.end_waits(edit self, notice: Notice) -> List<Reply> {
 }
 
 fn Session.advance(edit self, take call: Running) -> Reply fails search.Interrupted {
-  call.work.advance(@portion_size)
-  totals = totals_of(call.id, call.work)
-  if not call.work.scan.is_finished() {
-    @running.push_back(call)
+  Running { id, work } = take call
+  match take work {
+    :searching(progress) => @search_portion(id, progress)
+    :listing(scan, wanted) => @list_portion(id, scan, wanted)
+  }
+}
+
+fn Session.search_portion(edit self, id: CallId, take work: Search) -> Reply {
+  work.advance(@portion_size)
+  totals = Totals {
+    id,
+    searched: work.scan.taken,
+    total: work.scan.group.size,
+    steps: work.totals(),
+  }
+
+  if not work.scan.is_finished() {
+    @running.push_back(Running { id, work: :searching(work) })
     return :progress(totals)
   }
 
-  @publish(call.id, call.work)
-  :done(totals)
-}
-
-fn Session.publish(edit self, id: CallId, work: Search) {
   dropouts = work.dropouts()
   shared_state.change(Groups, (state, tx) => state.fulfill(edit tx, @client, id, dropouts))
   @finished.add(id)
+  :done(totals)
 }
 
-fn totals_of(id: CallId, work: Search) -> Totals {
-  Totals { id, searched: work.scan.taken, total: work.scan.group.size, steps: work.totals() }
+fn Session.list_portion(edit self, id: CallId, take scan: Scan, wanted: Size) -> Reply {
+  visitors = scan.take_portion(min(@portion_size, wanted - scan.taken))
+  members = Members { id, total: scan.group.size, visitors, more: scan.taken < wanted }
+  if members.more {
+    @running.push_back(Running { id, work: :listing(scan, wanted) })
+  }
+
+  :members(members)
 }
