@@ -28,6 +28,7 @@ pub type Registry {
   promises: Table<Token, Promise> = Table(),
   clients: Table<ClientId, Client> = Table(),
   clients_so_far: Int = 0,
+  pub readonly unfinished_groups: Int = 0,  // A funnel has one for each step, and one overall.
 }
 
 fn Registry.visit_tables(edit self, edit visitor: Visitor) {
@@ -60,6 +61,7 @@ pub fn Registry.promise(edit self, client: ClientId, call: CallId, token: Token,
 
   @clients.at_to_edit(client).tokens[call] = token
   @promises.put(token, Promise { steps })
+  @unfinished_groups += steps + 1
 }
 
 pub fn Registry.fulfill(
@@ -72,6 +74,7 @@ pub fn Registry.fulfill(
   token = @clients.at(client).tokens.get(call) else panic("the call's groups were promised")
   edit promise = @promises.at_to_edit(token)
   promise.dropouts = dropouts
+  @unfinished_groups -= promise.steps + 1
   waiters = replace(edit promise.waiters, [])
   @tell(edit tx, waiters, Notice { token, outcome: :complete(dropouts) })
 }
@@ -79,9 +82,10 @@ pub fn Registry.fulfill(
 // Removes the groups of one of the client's own calls, if it has any. Unfinished ones are canceled.
 pub fn Registry.withdraw(edit self, edit tx: Tx, client: ClientId, call: CallId) {
   token = @clients.at_to_edit(client).tokens.swap_remove(call) else return
-  waiters = @promises.at(token).waiters
+  promise = copy @promises.at(token)
+  if promise.dropouts is none { @unfinished_groups -= promise.steps + 1 }
   @promises.remove(token)
-  @tell(edit tx, waiters, Notice { token, outcome: :canceled })
+  @tell(edit tx, promise.waiters, Notice { token, outcome: :canceled })
 }
 
 fn Registry.tell(edit self, edit tx: Tx, waiters: [ClientId], notice: Notice) {

@@ -11,13 +11,14 @@ fn sample_dropouts() -> Dropouts {
 }
 
 // Ann has promised a funnel's groups, and Bob is waiting for them.
-fn with_bob_waiting(check: fn(edit Registry, edit Tx, ClientId, ClientId)) {
+fn with_bob_waiting(settle: fn(edit Registry, edit Tx, ClientId, ClientId)) {
   var state = Registry {}, tx = Tx.for_test()
   (ann, bob) = (state.join(), state.join())
   state.promise(ann, call, handle.token, 2)
   expect state.look_up(bob, handle) is :pending
-  expect not state.has_notices(bob)
-  check(edit state, edit tx, ann, bob)
+  expect not state.has_notices(bob) and state.unfinished_groups == 3
+  settle(edit state, edit tx, ann, bob)
+  expect state.unfinished_groups == 0
 }
 
 test "a finished funnel's handles give its groups" {

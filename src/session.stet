@@ -1,6 +1,7 @@
 // One connection's calls. They take turns, a portion each, so a long one holds up no other.
 import shared_state
 import tasks
+import server/config
 import ./dataset { Dataset }
 import ./funnel { Funnel }
 import ./groups { Group, Scan }
@@ -56,17 +57,27 @@ fn Session.carry_out(edit self, request: Request) -> Reply fails Reason {
 }
 
 fn Session.start_funnel(edit self, request: FunnelRequest) -> Reply fails Reason {
+  steps = request.steps.size
+  if not @has_memory_for(steps) { fail Reason.server_full }
+
   // A call's own handles are made after it has named its group, so no calls can wait in a circle.
   @start(request.id, request.group, :funnel(request.question()))
 
   token = handles.new_token()
-  steps = request.steps.size
   shared_state.change(Groups, (state, _) => state.promise(@client, request.id, token, steps))
   :accepted(Accepted {
     id: request.id,
     dropped_out: Handle { token },
     stopped_before: List.filled_by(steps, depth => Handle { token, depth }),
   })
+}
+
+// Unfinished funnels have yet to use their memory, so this leaves room for them too.
+fn Session.has_memory_for(self, steps: Size) -> Bool {
+  new_groups = steps + 1 + shared_state.read(Groups, state => state.unfinished_groups)
+
+  // While it's built, a group may take twice its bit for each visitor, and its step counts delays.
+  config.has_memory_for_growth(new_groups * (@source.visitors / 4 + (256 << 10)))
 }
 
 fn Session.start_members(edit self, request: MembersRequest) -> Reply fails Reason {
