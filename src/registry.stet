@@ -41,6 +41,20 @@ pub fn new() -> SharedState<Registry> { shared_state.new(Registry {}, Registry.v
 // This is woken when the client gets a notice.
 pub fn notice_key(client: ClientId) -> tasks.Notify { notice_added.derive(Int(client)) }
 
+spec fn Registry.is_waiting(self, client: ClientId, token: Token) -> Bool {
+  @promises.get(token) is some(promise) and promise.waiters.has(client)
+}
+
+spec fn Registry.owns(self, client: ClientId, call: CallId, token: Token) -> Bool {
+  @clients.get(client) is some(owner) and owner.tokens.get(call) == token
+}
+
+// This is also true of a client that has left.
+spec fn Registry.was_told(self, client: ClientId, notice: Notice) -> Bool {
+  told = @clients.get(client) else return true
+  told.notices.last() is some(last) and identical(last, notice)
+}
+
 pub fn Registry.join(edit self) -> ClientId {
   @clients_so_far += 1
   client = ClientId(@clients_so_far)
@@ -71,6 +85,14 @@ pub fn Registry.fulfill(
   call: CallId,
   dropouts: Dropouts,
 ) {
+  claim every owned: Token {
+    every waiter: ClientId {
+      if (old self).owns(client, call, owned) and (old self).is_waiting(waiter, owned) {
+        @was_told(waiter, Notice { token: owned, outcome: :complete(dropouts) })
+      }
+    }
+  }
+
   token = @clients.at(client).tokens.get(call) else panic("the call's groups were promised")
   edit promise = @promises.at_to_edit(token)
   promise.dropouts = dropouts
@@ -81,6 +103,20 @@ pub fn Registry.fulfill(
 
 // Removes the groups of one of the client's own calls, if it has any. Unfinished ones are canceled.
 pub fn Registry.withdraw(edit self, edit tx: Tx, client: ClientId, call: CallId) {
+  // Nobody else's groups are touched, and everyone who was waiting for these hears of it.
+  claim every other: Token {
+    (old self).owns(client, call, other)
+      or identical(@promises.get(other), (old self).promises.get(other))
+  }
+
+  claim every owned: Token {
+    every waiter: ClientId {
+      if (old self).owns(client, call, owned) and (old self).is_waiting(waiter, owned) {
+        @was_told(waiter, Notice { token: owned, outcome: :canceled })
+      }
+    }
+  }
+
   token = @clients.at_to_edit(client).tokens.swap_remove(call) else return
   promise = copy @promises.at(token)
   if promise.dropouts is none { @unfinished_groups -= promise.steps + 1 }
@@ -89,7 +125,11 @@ pub fn Registry.withdraw(edit self, edit tx: Tx, client: ClientId, call: CallId)
 }
 
 fn Registry.tell(edit self, edit tx: Tx, waiters: [ClientId], notice: Notice) {
-  for waiter in waiters {
+  claim every waiter in waiters { @was_told(waiter, notice) }
+
+  for at, waiter in waiters {
+    invariant every told in waiters[..at] { @was_told(told, notice) }
+
     edit client = @clients.get_to_edit(waiter) else continue  // It has left since it asked.
     client.notices.push(notice)
     tx.wake_all(notice_key(waiter))
@@ -100,6 +140,13 @@ pub type Lookup = ready(Group) | pending | unknown
 
 // Finds a handle's group. After `:pending`, the client will get a notice about its token.
 pub fn Registry.look_up(edit self, client: ClientId, handle: Handle) -> Lookup {
+  // Members are given only once the funnel has finished.
+  claim (result is :ready(_))
+    == (old @promises.get(handle.token) is some(found)
+      and handle.fits(found.steps)
+      and found.dropouts is not none)
+  claim if result is :pending { @is_waiting(client, handle.token) }
+
   edit promise = @promises.get_to_edit(handle.token) else return :unknown
   if not handle.fits(promise.steps) { return :unknown }
   if promise.dropouts is some(dropouts) { return :ready(handle.pick(dropouts)) }

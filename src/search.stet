@@ -15,6 +15,17 @@ pub type Search {
   tally: Tally,
   delays: List<Delays>,  // One for each step. The first step's stays empty.
 }
+  claim @tally.reached.size == @question.steps.size and @tally.next_visitor <= @scan.next
+
+  // Those who've been counted are exactly the group's members so far, each by their furthest
+  // attempt.
+  claim every visitor: Size {
+    @tally.counted.any(entry => entry.visitor == visitor)
+      == (@scan.group.has(visitor) and visitor < @scan.next)
+  }
+  claim every entry in @tally.counted {
+    entry.depth == step_times(@question, @source.history(entry.visitor)).size
+  }
 
 pub fn Search.new(source: Dataset, take question: Funnel, take group: Group) -> Search {
   steps = question.steps.size
@@ -40,7 +51,21 @@ pub fn Search.advance(edit self, portion_size: Size) fails Interrupted {
     () => Frozen.of(visitors.map(visitor => step_times(question, source.history(visitor))))
   ) else fail Interrupted {}
 
+  prove every at in 0..visitors.size { visitors.has(visitors[at]) }
+  prove every visitor in visitors { @scan.next <= visitor < scan.next }
   for at, times in found.value {
+    invariant at == visitors.size or @tally.next_visitor <= visitors[at]
+    invariant @tally.reached.size == @question.steps.size and @tally.next_visitor <= scan.next
+    invariant every visitor: Size {
+      @tally.counted.any(entry => entry.visitor == visitor)
+        == ((@scan.group.has(visitor) and visitor < @scan.next) or visitors[..at].has(visitor))
+    }
+
+    invariant every entry in @tally.counted {
+      entry.depth == step_times(@question, @source.history(entry.visitor)).size
+    }
+
+    prove times.size == step_times(@question, @source.history(visitors[at])).size
     @tally.add(visitors[at], times.size)
     for step in 1..times.size { @delays[step].add(times[step] - times[step - 1]) }
   }
@@ -50,6 +75,8 @@ pub fn Search.advance(edit self, portion_size: Size) fails Interrupted {
 
 // Returns when each step of the furthest attempt was taken.
 fn step_times(question: Funnel, history: History) -> List<Seconds> {
+  claim result.size == question.furthest_attempt(history).size
+
   question.furthest_attempt(history).map(position => history.events[position].at)
 }
 

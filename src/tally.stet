@@ -51,6 +51,7 @@ pub fn Tally.new(steps: Size) -> Tally {
 pub fn Tally.add(edit self, visitor: Size, depth: Size) {
   require visitor >= @next_visitor and depth <= @reached.size
   claim @counted == old @counted + [Counted { visitor, depth }]
+  claim @next_visitor == visitor + 1 and @reached.size == old @reached.size
 
   for step in 0..depth { @reached[step] += 1 }
   if depth < @reached.size {
