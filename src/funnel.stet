@@ -52,11 +52,12 @@ pub fn Funnel.furthest_attempt(self, history: History) -> Attempt {
   var furthest: Attempt = []
   for position in 0..history.events.size {
     invariant @is_valid(history.events, furthest) and furthest.size == latest.size
+
+    // This is why one attempt for each step is enough.
     invariant every step in 0..@steps.size { @is_latest(history.events, latest, step, position) }
 
     // Later steps go first, so that each builds on an attempt from before this event.
     for step in reverse 0..@steps.size {
-      invariant @is_valid(history.events, furthest) and furthest.size == latest.size
       invariant every left in 0..step { @is_latest(history.events, latest, left, position) }
       invariant every done in step..@steps.size {
         @is_latest(history.events, latest, done, position + 1)

@@ -31,14 +31,6 @@ pub fn Scan.take_portion(edit self, size: Size) -> List<Size> {
 
   var portion = List<Size>()
   while portion.size < size {
-    invariant every visitor: Size {
-      portion.has(visitor) == (@group.has(visitor) and old @next <= visitor < @next)
-    }
-
-    invariant every at in 1..portion.size { portion[at - 1] < portion[at] }
-    invariant every visitor in portion { visitor < @next }
-    invariant @next >= old @next and portion.size <= size
-
     member = @group.members.value.first_from(@next) else break
     portion.push(member)
     @next = member + 1

@@ -127,9 +127,7 @@ pub fn Registry.withdraw(edit self, edit tx: Tx, client: ClientId, call: CallId)
 fn Registry.tell(edit self, edit tx: Tx, waiters: [ClientId], notice: Notice) {
   claim every waiter in waiters { @was_told(waiter, notice) }
 
-  for at, waiter in waiters {
-    invariant every told in waiters[..at] { @was_told(told, notice) }
-
+  for waiter in waiters {
     edit client = @clients.get_to_edit(waiter) else continue  // It has left since it asked.
     client.notices.push(notice)
     tx.wake_all(notice_key(waiter))

@@ -61,10 +61,6 @@ pub fn Search.advance(edit self, portion_size: Size) fails Interrupted {
         == ((@scan.group.has(visitor) and visitor < @scan.next) or visitors[..at].has(visitor))
     }
 
-    invariant every entry in @tally.counted {
-      entry.depth == step_times(@question, @source.history(entry.visitor)).size
-    }
-
     prove times.size == step_times(@question, @source.history(visitors[at])).size
     @tally.add(visitors[at], times.size)
     for step in 1..times.size { @delays[step].add(times[step] - times[step - 1]) }
