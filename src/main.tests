@@ -6,12 +6,19 @@ import ./protocol { Accepted, HistoryReply, Problem, Reply, Totals }
 
 const sample = Dataset { seed: 1, visitors: 300 }
 
-// A search of everyone takes three portions, a second apart.
-fn with_server(scenario: fn()) {
+// By default, a search of everyone takes three portions, a second apart.
+fn with_server(portion: Str = "100", pause: Str = "1s", scenario: fn()) {
   scenarios.run(
     main,
     settings: [
-      "--listen", "127.0.0.1:8090", "--visitors", "300", "--portion", "100", "--pause", "1s",
+      "--listen",
+      "127.0.0.1:8090",
+      "--visitors",
+      "300",
+      "--portion",
+      portion,
+      "--pause",
+      pause,
     ],
     scenario,
   )
@@ -314,5 +321,30 @@ test "a listing fails if its group is canceled" with scenarios {
     _ = send("bob", members(1, start("ann", signup(1))))
     _ = send("ann", cancel(1))
     expect outline(receive("bob")) == "failed 1 group_canceled"
+  })
+}
+
+test "an owner that stops reading is dropped, so its waiters aren't stuck" with scenarios {
+  with_server(portion: "1", () => {
+    handle = start("ann", "{signup(1)}\n{signup(2)}")
+    _ = start("bob", signup(1, among(handle)))
+    wait(15m)
+    expect outline(receive("bob")) == "failed 1 group_canceled"
+  })
+}
+
+test "a connection isn't idle while its call waits" with scenarios {
+  with_server(portion: "200", pause: "2h", () => {
+    _ = send("bob", members(1, start("ann", signup(1))))
+    wait(2h)
+    expect outline(receive("bob")) == "members 1, goodbye idle"
+  })
+}
+
+test "half a request doesn't hold up a call" with scenarios {
+  with_server(() => {
+    _ = write_bytes("ann", "{signup(1)}\n\{\"op\":\"release\",", 100ms)
+    expect outline(receive("ann")) == "progress 1, done 1"
+    expect outline(send("ann", `"id":1}`)) == "released 1"
   })
 }
