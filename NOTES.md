@@ -15,3 +15,16 @@
 5. A call that uses an unfinished group waits for its full membership, and never answers from part of it.
 6. If that group is canceled, the call fails, and so does every call that waits on it in turn. None is left waiting.
 7. Nobody else can cancel my call, or release my groups.
+
+## Other rules
+- A time limit includes its last second, and events in the same second count in the order that the history lists them.
+- An event that's in `unless` doesn't disqualify an attempt that uses it as a step.
+- The first step has no median delay, and nor does a step that nobody reached. Of two middle delays, the median is the shorter.
+- Whoever has one of a funnel's handles can work out its others.
+- Releasing a finished group doesn't affect calls that were already accepted.
+- A connection's running calls take turns, a portion each. Under `--pause`, its next request is read when the pause ends.
+- A client that reads slowly holds up its own calls, and those that wait for its groups. After a minute without reading what's sent, it's dropped.
+- A client that closes only its sending side still gets its answers. So a lost connection may only be noticed when the server next writes to it.
+- A connection with no unfinished call is closed an hour after its last request. One that stops partway through a request gets a minute.
+- Blank lines are ignored, and unknown fields are refused. A line that doesn't begin with `{` is refused, and ends the connection.
+- A funnel is refused with `server_full` if there isn't memory for its groups and those of all unfinished funnels.

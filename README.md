@@ -1,3 +1,62 @@
 # Signup Funnel Questions
 
-A TCP server that counts ordered steps through made-up visitor histories.
+A TCP server that counts ordered steps through made-up visitor histories. It streams partial totals, and returns those who dropped out as group handles for further questions.
+
+    stet build
+    tmp/main --listen 127.0.0.1:7000
+
+| Option | Default | |
+|-|-|-|
+| `--visitors` | 1000000 | How many visitors to make up, at most 10 million. A million take under a second to search |
+| `--seed` | 1 | The same seed gives the same histories |
+| `--portion` | 20000 | How many visitors a call goes through between replies, at most 100,000 |
+| `--pause` | 0s | A wait between portions, such as `1s`, to follow a call by eye |
+
+## An example
+How many trial users create a project, invite someone and then pay, all within a week and without canceling? And how many of those who dropped out hit an error, and then contacted support within the hour? This asks the second question while the first is still being answered. Run it in bash:
+
+```bash
+exec 3<>/dev/tcp/127.0.0.1/7000
+echo '{"op":"funnel","id":1,"within_seconds":604800,"unless":["cancel_trial"],"steps":[{"event":"start_trial"},{"event":"create_project"},{"event":"invite_teammate"},{"event":"pay"}]}' >&3
+read -r accepted <&3
+group=$(cut -d'"' -f10 <<<"$accepted")  # its "dropped_out"
+echo '{"op":"funnel","id":2,"group":"'$group'","steps":[{"event":"hit_error"},{"event":"contact_support","within_seconds":3600}]}' >&3
+grep -m2 '"done"' <&3
+```
+```json
+{"type":"done","id":1,"searched":1000000,"total":1000000,"steps":[{"event":"start_trial","visitors":599634},{"event":"create_project","visitors":368817,"median_delay_seconds":1990},{"event":"invite_teammate","visitors":187117,"median_delay_seconds":32500},{"event":"pay","visitors":72462,"median_delay_seconds":198000}]}
+{"type":"done","id":2,"searched":527172,"total":527172,"steps":[{"event":"hit_error","visitors":136809},{"event":"contact_support","visitors":4700,"median_delay_seconds":1950}]}
+```
+
+## The protocol
+Each line is one JSON object. A request has an `op`, and an integer `id` of your choice. A reply has a `type`, and that `id`. You needn't wait for one call to end before you send the next.
+
+| `op` | Fields (`?` is optional) | Replies |
+|-|-|-|
+| `funnel` | `steps`, `within_seconds`?, `unless`?, `group`? | `accepted` with its handles, `progress` with the totals so far after each portion, and `done` after the last |
+| `members` | `group`, `limit`? | `accepted`, and then `members` with the group's `total` and a portion of its `visitors`, until `more` is false |
+| `history` | `visitor`, numbered from 0 | `history` with its `events`, each an `event` and the second it happened `at` |
+| `cancel` | the `id` is an unfinished call's | `canceled`, which is that call's last reply |
+| `release` | the `id` is a finished funnel's | `released`, which frees its id and its groups |
+
+**Funnels.** Each step has an `event`: `visit_site`, `view_pricing`, `start_trial`, `create_project`, `invite_teammate`, `hit_error`, `contact_support`, `cancel_trial` or `pay`. `within_seconds` is a time limit, and `unless` lists events that disqualify an attempt from going further. On the funnel, they apply from the first step on. On a step after the first, they apply since the step before. `median_delay_seconds` is also since the step before, and is rounded down to three significant digits.
+
+**Groups.** `accepted` has two kinds of handle. `dropped_out` is those who took the first step but not the last. `stopped_before[n]` is those who took exactly n steps, so `stopped_before[0]` never entered. Any connection can use a handle as a `group` at once. Its call waits until the group is complete, and ends with `failed` and the code `group_canceled` if the group's call is canceled, fails or loses its connection first. A group lasts until it's released, or the connection that made it ends.
+
+**Errors** have a `code` and a `message`.
+- `refused` means that the request changed nothing: `bad_request`, `id_in_use`, `too_many_calls`, `server_full`, `unknown_group`, `unknown_visitor`, `nothing_to_cancel` or `nothing_to_release`.
+- `goodbye` ends the connection and its calls: `shutting_down`, `server_full`, `idle` or `line_too_long`.
+
+A request has at most 16 KB, a funnel 16 steps, and a connection 64 calls, counting finished funnels that it hasn't released.
+
+## What's proved
+- The attempt found for a visitor is valid: its steps are in order, in time and not disqualified, and no event satisfies two of them. No valid attempt goes further.
+- After every portion, a search has counted each member of its group so far exactly once, by that attempt, and nobody else. No step has more visitors than the one before.
+- The sets that a search keeps hold exactly those who dropped out there, and they leave the search only once it has gone through its whole group.
+- A handle gives members only once its funnel's groups have been handed in. When they're handed in or canceled, a notice is left for every connection that's listed as waiting. Canceling or releasing a call removes only that call's groups.
+
+## What's only tested
+- Acting on those notices: starting or failing the waiting calls, down a whole chain, and canceling when a connection is lost.
+- That each handle picks the right group, and that only a call's own connection can cancel or release it.
+- The delays, and which of several equal attempts they come from.
+- Reading requests, writing the counts into replies, listing members, the limits, shutdown and the made-up histories.
