@@ -22,7 +22,7 @@
 - The first step has no median delay, and nor does a step that nobody reached. Of two middle delays, the median is the shorter.
 - Whoever has one of a funnel's handles can work out its others.
 - Releasing a finished group doesn't affect calls that were already accepted.
-- A connection's running calls take turns, a portion each. Under `--pause`, its next request is read when the pause ends.
+- A connection's running calls take turns, a portion each. Requests that have arrived go first, but at most 100 lines are read between turns. Under `--pause`, its next request is read when the pause ends.
 - A client that reads slowly holds up its own calls, and those that wait for its groups. After a minute without reading what's sent, it's dropped.
 - A client that closes only its sending side still gets its answers. So a lost connection may only be noticed when the server next writes to it.
 - A connection with no unfinished call is closed an hour after its last request. One that stops partway through a request gets a minute.

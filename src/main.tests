@@ -348,3 +348,12 @@ test "half a request doesn't hold up a call" with scenarios {
     expect outline(send("ann", `"id":1}`)) == "released 1"
   })
 }
+
+test "a stream of requests or blank lines doesn't hold up a call" with scenarios {
+  with_server(pause: "0s", () => {
+    filler = each("", `{"op":"history","id":2,"visitor":300}`)
+    replies = send("ann", "{signup(1)}\n" + "{filler}\n".repeat(400) + release(1)) + receive("ann")
+    expect outline(replies.filter(reply => reply is not :refused(Problem { id: some(2), .. })))
+      == "accepted 1, progress 1, progress 1, done 1, released 1"
+  })
+}

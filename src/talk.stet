@@ -8,6 +8,7 @@ import ./protocol { Reason, Reply }
 import ./session { PortionSize, Session }
 
 const max_line_size = 16 << 10
+const max_lines_between_turns = 100
 const idle_timeout = 1h  // People think between questions.
 
 pub const options: listener.Options = listener.Options {
@@ -20,8 +21,15 @@ pub const options: listener.Options = listener.Options {
 pub data Settings { source: Dataset, portion_size: PortionSize, pause: Duration }
 
 pub fn handle_connection(edit connection: Connection, settings: Settings) {
-  var calls = Session(settings.source, settings.portion_size)
+  var calls = Session(settings.source, settings.portion_size), lines_since_turn = 0
   loop {
+    // Lines that have arrived come first, but a steady stream of them mustn't stop the calls, which
+    // other connections may be waiting for.
+    if lines_since_turn >= max_lines_between_turns {
+      if calls.has_work() { work(edit connection, edit calls, settings.pause) }
+      lines_since_turn = 0
+    }
+
     connection.idle_timeout = if calls.has_unfinished_calls() { forever } else { idle_timeout }
     connection.mark_idle()
     input = connection.read_line_or(
@@ -34,9 +42,11 @@ pub fn handle_connection(edit connection: Connection, settings: Settings) {
 
     line = input else {
       work(edit connection, edit calls, settings.pause)
+      lines_since_turn = 0
       continue
     }
 
+    lines_since_turn += 1
     if line.trim().is_empty() { continue }
     connection.send(answer(edit calls, line).line())
 
