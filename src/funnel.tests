@@ -1,3 +1,5 @@
+import ./plain
+
 const create = Step { event: :create_project }
 const invite = Step { event: :invite_teammate }
 const pay = Step { event: :pay }
@@ -93,26 +95,6 @@ fn kinds_of(kind: Kind?) -> List<EventKind> {
   if kind is some(index) { [EventKind.all[index]] } else { [] }
 }
 
-// The slow model, which lists every valid attempt that begins with `taken`.
-fn attempts_from(funnel: Funnel, events: [Event], taken: Attempt) -> List<Attempt> {
-  var found: List<Attempt> = [taken]
-  step = funnel.steps.get(taken.size) else return found
-  for position, event in events {
-    if event.kind != step.event { continue }
-    if taken.last() is some(last) {
-      if position <= last { continue }
-      if funnel.within_seconds is some(most) and event.at > events[taken[0]].at + most { continue }
-      if step.within_seconds is some(most) and event.at > events[last].at + most { continue }
-      barred = funnel.unless + step.unless
-      if events[last + 1..position].any(between => barred.has(between.kind)) { continue }
-    }
-
-    found.append(attempts_from(funnel, events, taken + [position]))
-  }
-
-  found
-}
-
 test "the search agrees with trying every attempt" (
   steps: [DrawnStep; 4],
   limit: Short?,
@@ -132,7 +114,5 @@ test "the search agrees with trying every attempt" (
   var history = History()
   for (kind, gap) in drawn { history.add(EventKind.all[kind], gap) }
 
-  best = attempts_from(funnel, history.events, [])
-    .max_by(attempt => (attempt.size, -(attempt.last() else 0), attempt.reversed()))
-  expect best == funnel.furthest_attempt(history)
+  expect plain.best_attempt(funnel, history.events) == funnel.furthest_attempt(history)
 }

@@ -1,4 +1,6 @@
+import bitset { BitSet }
 import ./funnel { Step }
+import ./plain
 
 const signup = Funnel {
   steps: [Step { event: :start_trial }, Step { event: :create_project }, Step { event: :pay }],
@@ -7,23 +9,66 @@ const signup = Funnel {
 
 test "after each portion, the totals are those of the visitors searched so far" {
   source = Dataset { seed: 3, visitors: 200 }
-  attempts = List.filled_by(source.visitors, visitor => step_times(signup, source.history(visitor)))
+  everyone = plain.everyone(source)
   portion_size = each(7, 200, 1000)
   var search = Search(source, signup, Group.everyone(source.visitors)), searched = 0
   while not search.scan.is_finished() {
     search.advance(portion_size)
     searched = min(searched + portion_size, source.visitors)
-    for step, total in search.totals() {
-      reached = attempts[..searched].filter(times => times.size > step)
-      var expected = Delays()
-      if step > 0 {
-        for times in reached { expected.add(times[step] - times[step - 1]) }
-      }
-
-      expect total.visitors == reached.size
-      expect total.median_delay_seconds == expected.median()
-    }
+    expect search.totals() == plain.totals(source, signup, everyone[..searched])
   }
 
   expect searched == source.visitors and search.tally.reached[2] > 0
+}
+
+type Kind = visit_site | start_trial | create_project | hit_error
+type Limit = minutes | hours | days
+data DrawnStep { kind: Kind, limit: Limit?, unless: Kind? }
+type LaterSteps = List<DrawnStep> where it.size <= 3
+
+fn event_of(kind: Kind) -> EventKind { EventKind.from_name(kind.name) else panic("no such event") }
+
+fn events_of(kind: Kind?) -> List<EventKind> {
+  if kind is some(one) { [event_of(one)] } else { [] }
+}
+
+table seconds_of(limit: Limit) -> Seconds {
+  :minutes => 1200
+  :hours   => 20_000
+  :days    => 300_000
+}
+
+test "any search of any group agrees with the plain answer" (
+  seed: Int,
+  left_out: List<u8>,
+  first: DrawnStep,
+  later: LaterSteps,
+) {
+  source = Dataset { seed, visitors: 40 }
+  visitors = plain.everyone(source).filter(visitor => not left_out.has(u8(visitor)))
+
+  // A first step can't have limits, so the funnel takes those.
+  question = Funnel {
+    steps: [Step { event: event_of(first.kind) }] + later.map(step => Step {
+      event: event_of(step.kind),
+      within_seconds: step.limit.map(seconds_of),
+      unless: events_of(step.unless),
+    }),
+    within_seconds: first.limit.map(seconds_of),
+    unless: events_of(first.unless),
+  }
+
+  var search = Search(source, question, Group(BitSet.of(visitors)))
+  while not search.scan.is_finished() { search.advance(16) }
+
+  groups = search.dropouts()
+  expect search.totals() == plain.totals(source, question, visitors)
+  expect members_of(groups.dropped_out) == plain.dropouts(source, question, visitors, none)
+  expect groups.stopped_before.map(members_of)
+    == List.filled_by(later.size + 1, depth => plain.dropouts(source, question, visitors, depth))
+}
+
+fn members_of(group: Group) -> List<Size> {
+  var scan = Scan(group)
+  scan.take_portion(1000)
 }

@@ -1,0 +1,73 @@
+// A slow, plain way to answer a funnel question, for tests to compare with. It shares only its
+// types and the made-up histories with the server, so that one slip can't change both.
+import ./dataset { Dataset }
+import ./events { Event, Seconds }
+import ./funnel { Attempt, Funnel }
+import ./search { StepTotal }
+
+// Lists every valid attempt that begins with `taken`.
+fn attempts_from(funnel: Funnel, events: [Event], taken: Attempt) -> List<Attempt> {
+  var found: List<Attempt> = [taken]
+  step = funnel.steps.get(taken.size) else return found
+  for position, event in events {
+    if event.kind != step.event { continue }
+    if taken.last() is some(last) {
+      if position <= last { continue }
+      if funnel.within_seconds is some(most) and event.at > events[taken[0]].at + most { continue }
+      if step.within_seconds is some(most) and event.at > events[last].at + most { continue }
+      barred = funnel.unless + step.unless
+      if events[last + 1..position].any(between => barred.has(between.kind)) { continue }
+    }
+
+    found.append(attempts_from(funnel, events, taken + [position]))
+  }
+
+  found
+}
+
+// The furthest attempt wins, then the first to arrive, and then the one whose steps are latest.
+pub fn best_attempt(funnel: Funnel, events: [Event]) -> Attempt {
+  attempts_from(funnel, events, [])
+      .max_by(attempt => (attempt.size, -(attempt.last() else 0), attempt.reversed()))
+    else panic("the empty attempt is always valid")
+}
+
+fn times_of(source: Dataset, funnel: Funnel, visitor: Size) -> List<Seconds> {
+  history = source.history(visitor)
+  best_attempt(funnel, history.events).map(position => history.events[position].at)
+}
+
+// Returns the middle delay, or the shorter of two, with all but its first three digits zeroed.
+fn median(delays: [Int]) -> Seconds? {
+  if delays.is_empty() { return none }
+  middle = "{delays.sorted()[(delays.size - 1) / 2]}"
+  Seconds.of(try middle.first_bytes(3).pad_end(middle.size, '0').to_int())
+}
+
+pub fn everyone(source: Dataset) -> List<Size> {
+  List.filled_by(source.visitors, visitor => Size(visitor))
+}
+
+pub fn totals(source: Dataset, funnel: Funnel, visitors: [Size]) -> List<StepTotal> {
+  attempts = visitors.map(visitor => times_of(source, funnel, visitor))
+  List.filled_by(funnel.steps.size, step => {
+    reached = attempts.filter(times => times.size > step)
+    StepTotal {
+      event: funnel.steps[step].event,
+      visitors: reached.size,
+      median_delay_seconds: if step > 0 {
+        median(reached.map(times => times[step] - times[step - 1]))
+      } else {
+        none
+      },
+    }
+  })
+}
+
+// Returns those who took exactly `depth` steps, or with no depth, the first step but not the last.
+pub fn dropouts(source: Dataset, funnel: Funnel, visitors: [Size], depth: Size?) -> List<Size> {
+  visitors.filter(visitor => {
+    taken = times_of(source, funnel, visitor).size
+    if depth is some(wanted) { taken == wanted } else { 0 < taken < funnel.steps.size }
+  })
+}
