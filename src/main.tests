@@ -2,12 +2,14 @@
 import json
 import tasks
 import server/scenarios { checkpoint, close, send_sigterm, wait, write_bytes, write_bytes_until }
+import ./funnel { Funnel, Step }
+import ./plain
 import ./protocol { Accepted, HistoryReply, Problem, Reply, Totals }
 
 const sample = Dataset { seed: 1, visitors: 300 }
 
 // By default, a search of everyone takes three portions, a second apart.
-fn with_server(portion: Str = "100", pause: Str = "1s", scenario: fn()) {
+fn with_server(portion: Str = "100", pause: Str = "1s", seed: Int = 1, scenario: fn()) {
   scenarios.run(
     main,
     settings: [
@@ -19,6 +21,8 @@ fn with_server(portion: Str = "100", pause: Str = "1s", scenario: fn()) {
       portion,
       "--pause",
       pause,
+      "--seed",
+      "{seed}",
     ],
     scenario,
   )
@@ -58,6 +62,10 @@ fn cancel(id: Int) -> Text { "\{\"op\":\"cancel\",\"id\":{id}}" }
 
 const signup_steps = `[{"event":"start_trial"},{"event":"create_project"},{"event":"pay"}]`
 
+const signup_funnel = Funnel {
+  steps: [Step { event: :start_trial }, Step { event: :create_project }, Step { event: :pay }],
+}
+
 fn signup(id: Int, more: Str = "") -> Text {
   "\{\"op\":\"funnel\",\"id\":{id},\"steps\":{signup_steps}{more}}"
 }
@@ -84,6 +92,19 @@ test "a visitor's history can be read" with scenarios {
     expect send("ann", `{"op":"history","id":1,"visitor":299}`) == [expected]
     expect send("ann", `{"op":"history","id":2,"visitor":300}`)
       is [:refused(Problem { code: :unknown_visitor, .. })]
+  })
+}
+
+test "the seed decides the histories that are read and searched" with scenarios {
+  source = Dataset { seed: each(0, 2, 77, Int.max_value()), visitors: 300 }
+  with_server(seed: source.seed, () => {
+    [:history(read)] =
+      send("ann", `{"op":"history","id":1,"visitor":7}`) else panic("wrong replies")
+    expect read.events == source.history(7).events and read.events != sample.history(7).events
+
+    replies = send("ann", signup(1)) + receive("ann")
+    [.., :done(totals)] = replies else panic("it didn't finish")
+    expect totals.steps == plain.totals(source, signup_funnel, plain.everyone(source))
   })
 }
 
@@ -150,11 +171,17 @@ test "a shutdown doesn't wait for a search" with scenarios {
   })
 }
 
+data Handles { dropped_out: Text, stopped_before: List<Text> }
+
+fn handles_in(replies: [Reply]) -> Handles {
+  [:accepted(Accepted { dropped_out: some(all), stopped_before: some(by_depth), .. }), ..] =
+    replies else panic("it wasn't accepted")
+  Handles { dropped_out: "{all}", stopped_before: by_depth.map(handle => "{handle}") }
+}
+
 // Starts a funnel on an idle connection, and returns the handle of all who drop out.
 fn start(connection: Str, request: Str) -> Text {
-  [:accepted(Accepted { dropped_out: some(handle), .. }), ..] =
-    send(connection, request) else panic("it wasn't accepted")
-  "{handle}"
+  handles_in(send(connection, request)).dropped_out
 }
 
 fn among(handle: Str) -> Text { ",\"group\":\"{handle}\"" }
@@ -301,6 +328,111 @@ test "each handle lists exactly its visitors, even if it's asked early" with sce
     }
 
     expect ask("bob", members(1, "{handle}.3")) == "refused 1 unknown_group"
+  })
+}
+
+// The brief's own question, with one more disqualifying event, and limits on one step as well.
+const trial_fields = `"within_seconds":604800,"unless":["cancel_trial","contact_support"],"steps":[`
+  + `{"event":"start_trial"},{"event":"create_project"},`
+  + `{"event":"invite_teammate","within_seconds":36000,"unless":["hit_error"]},{"event":"pay"}]`
+
+const invite = Step { event: :invite_teammate, within_seconds: 36_000, unless: [:hit_error] }
+
+const trial_funnel = Funnel {
+  steps: [
+    Step { event: :start_trial },
+    Step { event: :create_project },
+    invite,
+    Step { event: :pay },
+  ],
+  within_seconds: 604_800,
+  unless: [:cancel_trial, :contact_support],
+}
+
+fn trial(id: Int, more: Str = "") -> Text {
+  "\{\"op\":\"funnel\",\"id\":{id},{trial_fields}{more}}"
+}
+
+// Checks all that follows a funnel's `accepted`, with portions of 100.
+fn expect_answer(replies: [Reply], id: Int, question: Funnel, visitors: [Size]) {
+  expect replies == List.filled_by(max(visitors.size.ceil_div(100), 1), portion => {
+    searched = visitors.first_items(100 * (portion + 1))
+    steps = plain.totals(sample, question, searched)
+    totals = Totals { id, searched: searched.size, total: visitors.size, steps }
+    if searched.size < visitors.size { Reply.progress(totals) } else { Reply.done(totals) }
+  })
+}
+
+// Otherwise the tests below would pass with a server that ignored one of them.
+test "each of the trial question's conditions changes its answer" {
+  steps = trial_funnel.steps
+  looser = each(
+    Funnel { ..trial_funnel, within_seconds: none },
+    Funnel { ..trial_funnel, unless: [] },
+    Funnel {
+      ..trial_funnel,
+      steps: steps[..2] + [Step { ..invite, within_seconds: none }, steps[3]],
+    },
+    Funnel { ..trial_funnel, steps: steps[..2] + [Step { ..invite, unless: [] }, steps[3]] },
+  )
+
+  for visitors in [plain.everyone(sample), visitors_where(depth => depth is 1 | 2)] {
+    expect plain.totals(sample, looser, visitors) != plain.totals(sample, trial_funnel, visitors)
+  }
+}
+
+test "time limits and disqualifying events shape the totals, and each handle's group"
+    with scenarios {
+  with_server(() => {
+    everyone = plain.everyone(sample)
+    replies = send("ann", trial(1)) + receive("ann")
+    expect_answer(replies[1..], 1, trial_funnel, everyone)
+
+    handles = handles_in(replies)
+    expect listed("bob", members(1, handles.dropped_out))
+      == plain.dropouts(sample, trial_funnel, everyone, none)
+    expect handles.stopped_before.size == 4
+    for depth, handle in handles.stopped_before {
+      expect listed("bob", members(1, handle))
+        == plain.dropouts(sample, trial_funnel, everyone, depth)
+    }
+  })
+}
+
+test "a question keeps its conditions while it waits for its group" with scenarios {
+  with_server(() => {
+    handle = start("ann", signup(1))
+    expect outline(send("bob", trial(2, among(handle)))) == "accepted 2"
+    expect_answer(receive("bob"), 2, trial_funnel, visitors_where(depth => depth is 1 | 2))
+  })
+}
+
+test "calls that wait for different groups each get their own" with scenarios {
+  with_server(pause: "5s", () => {
+    first = start("ann", signup(1))
+    wait(2s)
+    second = start("cy", trial(1))
+    _ = send("bob", "{signup(1, among(first))}\n{signup(2, among(second))}")
+
+    replies = receive("bob") + receive("bob")
+    everyone = plain.everyone(sample)
+    for (id, source) in [(1, signup_funnel), (2, trial_funnel)] {
+      own = replies.filter(reply => reply is :progress(totals) | :done(totals) and totals.id == id)
+      expect_answer(own, id, signup_funnel, plain.dropouts(sample, source, everyone, none))
+    }
+  })
+}
+
+test "a cancel fails only the calls that wait for that group" with scenarios {
+  with_server(() => {
+    kept = start("ann", signup(1))
+    canceled = start("cy", trial(1))
+    _ = send("bob", "{signup(1, among(kept))}\n{signup(2, among(canceled))}")
+    _ = send("cy", cancel(1))
+
+    replies = receive("bob")
+    expect outline(replies[..1]) == "failed 2 group_canceled"
+    expect_answer(replies[1..], 1, signup_funnel, visitors_where(depth => depth is 1 | 2))
   })
 }
 
