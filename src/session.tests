@@ -1,0 +1,197 @@
+// Runs several connections' sessions in a generated order, beside a plain list of their calls.
+import ./funnel { Step }
+import ./plain
+import ./protocol { Problem }
+
+const source = Dataset { seed: 5, visitors: 12 }
+const portion_size = 5
+
+// These have different groups, so an answer from the wrong one shows.
+const questions: List<Funnel> = [
+  Funnel { steps: [Step { event: :visit_site }, Step { event: :pay }] },
+  Funnel { steps: [Step { event: :start_trial }, Step { event: :pay }], within_seconds: 604_800 },
+  Funnel { steps: [Step { event: :visit_site }, Step { event: :view_pricing }], unless: [:pay] },
+]
+
+// With only three connections, ids and questions, steps often meet.
+type Few = Int where 0 <= it <= 2
+
+// One of the handles of a recent funnel, where a depth of 2 is one that it doesn't have.
+data Pick { funnels_back: Few, depth: Few? }
+
+type Action =
+  | ask(id: Few, question: Few)
+  | ask_about(id: Few, question: Few, group: Pick)
+  | list(id: Few, group: Pick)
+  | cancel(id: Few)
+  | release(id: Few)
+  | take_turn
+  | reconnect
+
+type Stage = unfinished | answered | released | canceled
+
+// A call that was accepted. The model knows its whole group from the start.
+data Call {
+  client: Few,
+  id: CallId,
+  question: Funnel?,  // A listing has none.
+  handle: Handle?,
+  parent: Size?,  // The position of the call that makes its group.
+  visitors: List<Size>,
+  reported: Size = 0,
+  stage: Stage = :unfinished,
+}
+
+type World { sessions: List<Session>, calls: List<Call> = [] }
+
+// Returns the position of the call that's using this id.
+fn World.find(self, client: Few, id: CallId) -> Size? {
+  @calls.find_where(
+    call => call.client == client and call.id == id and call.stage is :unfinished | :answered
+  )
+}
+
+fn refusal(reason: Reason, id: CallId) -> Reply { :refused(reason.problem(id)) }
+
+fn World.start(edit self, client: Few, id: CallId, question: Funnel?, pick: Pick?) {
+  var call = Call { client, id, question, handle: none, parent: none, visitors: [] }
+  var group: Handle? = none, is_known = true
+  if pick is some(Pick { funnels_back, depth }) {
+    funnels =
+      List.filled_by(@calls.size, at => Size(at)).filter(at => @calls[at].handle is not none)
+    if funnels.is_empty() { return }
+    at = funnels[funnels.size - 1 - funnels_back % funnels.size]
+    parent = @calls[at]
+    (some(asked), some(handle)) = (parent.question, parent.handle) else panic("it's a funnel")
+    group = Handle { ..handle, depth }
+    is_known = parent.stage is :unfinished | :answered and depth != 2
+    call.parent = at
+    call.visitors = plain.dropouts(source, asked, parent.visitors, depth)
+  } else {
+    call.visitors = plain.everyone(source)
+  }
+
+  request: Request = if question is some(Funnel { steps, within_seconds, unless }) {
+    :funnel(FunnelRequest { id, group, steps, within_seconds, unless })
+  } else {
+    :members(MembersRequest { id, group: group else panic("a listing has a group") })
+  }
+
+  reply = @sessions[client].answer(request)
+  if @find(client, id) is not none {
+    expect reply == refusal(:id_in_use, id)
+  } else if not is_known {
+    expect reply == refusal(:unknown_group, id)
+  } else {
+    :accepted(accepted) = reply else panic("a valid call was refused")
+    expect accepted.id == id and (accepted.dropped_out is none) == (question is none)
+    @calls.push(Call { ..call, handle: accepted.dropped_out })
+  }
+}
+
+fn World.end(edit self, client: Few, id: CallId, is_cancel: Bool) {
+  call = CallRef { id }
+  reply = @sessions[client].answer(if is_cancel { :cancel(call) } else { :release(call) })
+  found = @find(client, id)
+  if is_cancel and found is some(at) and @calls[at].stage is :unfinished {
+    expect reply == :canceled(call)
+    @calls[at].stage = :canceled
+  } else if not is_cancel and found is some(at) and @calls[at].stage is :answered {
+    expect reply == :released(call)
+    @calls[at].stage = :released
+  } else {
+    expect reply == refusal(if is_cancel { :nothing_to_cancel } else { :nothing_to_release }, id)
+  }
+}
+
+fn World.take_turn(edit self, client: Few) {
+  for reply in @sessions[client].take_turn() {
+    id = match reply {
+      :progress(totals) | :done(totals) => totals.id
+      :members(members) => members.id
+      :failed(Problem { id: some(failed), .. }) => failed
+      else => panic("a turn gave some other reply")
+    }
+
+    at = @find(client, id) else panic("a call that has ended got a reply")
+    parent_stage = @calls[at].parent.map(parent => @calls[parent].stage)
+    edit call = @calls[at]
+    expect call.stage is :unfinished
+
+    // A call fails only if its own group was canceled, and otherwise waits until that's complete.
+    expect parent_stage != :unfinished
+    if parent_stage == :canceled {
+      expect reply == :failed(Reason.group_canceled.problem(id))
+      call.stage = :canceled
+    } else {
+      expect reply == call.next_portion()
+    }
+  }
+}
+
+fn Call.next_portion(edit self) -> Reply {
+  from = @reported
+  total = @visitors.size
+  @reported = min(from + portion_size, total)
+  more = @reported < total
+  question = @question else {
+    if not more { @stage = :released }
+    return :members(Members { id: @id, total, visitors: @visitors[from..@reported], more })
+  }
+
+  steps = plain.totals(source, question, @visitors[..@reported])
+  totals = Totals { id: @id, searched: @reported, total, steps }
+  if more { return :progress(totals) }
+  @stage = :answered
+  :done(totals)
+}
+
+fn World.reconnect(edit self, client: Few) {
+  @sessions[client] = Session(source, portion_size)
+  for edit call in @calls {
+    if call.client != client { continue }
+    if call.stage is :unfinished { call.stage = :canceled }
+    if call.stage is :answered { call.stage = :released }
+  }
+}
+
+fn World.act(edit self, client: Few, action: Action) {
+  match action {
+    :ask(id, question) => @start(client, id, questions[question], none)
+    :ask_about(id, question, group) => @start(client, id, questions[question], group)
+    :list(id, group) => @start(client, id, none, group)
+    :cancel(id) => @end(client, id, is_cancel: true)
+    :release(id) => @end(client, id, is_cancel: false)
+    :take_turn => @take_turn(client)
+    :reconnect => @reconnect(client)
+  }
+
+  for owner, each_session in @sessions {
+    expect each_session.has_unfinished_calls()
+      == @calls.any(call => call.client == owner and call.stage is :unfinished)
+  }
+
+  // The memory that's set aside is for exactly the unfinished funnels.
+  expect shared_state.read(Groups, state => state.unfinished_groups)
+    == 3 * @calls.count(call => call.question is not none and call.stage is :unfinished)
+}
+
+test "sessions agree with a plain list of calls, and leave none waiting" (
+  actions: [(Few, Action); 40],
+) with Groups = registry.new() {
+  var world = World { sessions: List.filled_by(3, _ => Session(source, portion_size)) }
+  for (client, action) in actions { world.act(client, action) }
+
+  // As in the server, a connection takes a turn only when it says that it has work.
+  while world.sessions.find_where(each_session => each_session.has_work()) is some(client) {
+    world.act(client, :take_turn)
+  }
+
+  expect world.calls.all(call => call.stage is not :unfinished)
+}
+
+test "the questions have different groups" {
+  groups = questions.map(question => plain.dropouts(source, question, plain.everyone(source), none))
+  expect Set.of(groups).size == 3 and groups.all(group => not group.is_empty())
+  expect groups.any(group => group.size > portion_size)
+}
