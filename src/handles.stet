@@ -44,3 +44,9 @@ test "a handle reads back" (depth: Size?) {
 }
 
 expect Handle.read(each("9f.", "9f.x", "9f.-1", "9f.1.2", "9f.99999999999999999999")) is none
+
+test "tokens have 128 bits, and differ in every part" {
+  tokens = List.filled_by(20, _ => new_token())
+  expect tokens.all(token => token.size == 32) and Set.of(tokens).size == 20
+  for at in 0..32 { expect tokens.any(token => token[at] != tokens[0][at]) }
+}

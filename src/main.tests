@@ -489,3 +489,46 @@ test "a stream of requests or blank lines doesn't hold up a call" with scenarios
       == "accepted 1, progress 1, progress 1, done 1, released 1"
   })
 }
+
+test "waiting calls and finished funnels count toward the 64, and keep their ids" with scenarios {
+  with_server(() => {
+    _ = ask("bob", signup(0))
+    handle = start("ann", signup(1))
+    replies = send("bob", List.filled_by(64, at => members(at + 1, handle)).join("\n"))
+    expect outline(replies[62..]) == "accepted 63, refused 64 too_many_calls"
+
+    for id in [0, 1] {
+      expect outline(send("bob", "\{\"op\":\"history\",\"id\":{id},\"visitor\":0}"))
+        == "refused {id} id_in_use"
+    }
+
+    expect outline(send("bob", "{release(0)}\n{members(64, handle)}")) == "released 0, accepted 64"
+  })
+}
+
+test "a request may have 16 KB, and no more" with scenarios {
+  with_server(() => {
+    expect outline(send("ann", cancel(1).pad_end(16_384))) == "refused 1 nothing_to_cancel"
+    expect outline(send("ann", cancel(1).pad_end(16_385))) == "goodbye line_too_long"
+  })
+}
+
+test "silence is allowed for an hour, or for a minute partway through a request" with scenarios {
+  with_server(() => {
+    (sent, allowed) = each(("", 1h), (`{"op":`, 1m))
+    _ = write_bytes("ann", "{cancel(1)}\n{sent}", 100ms)
+    wait(allowed - 30s)
+    expect outline(receive("ann")) == ""
+    expect outline(receive("ann")) == "goodbye idle"
+  })
+}
+
+test "a finished funnel's groups go when its connection does" with scenarios {
+  with_server(() => {
+    handle = start("ann", signup(1))
+    _ = receive("ann")
+    close("ann")
+    wait(1s)
+    expect ask("bob", members(1, handle)) == "refused 1 unknown_group"
+  })
+}

@@ -33,3 +33,58 @@ test "a funnel has at most 16 steps" {
   expect funnel_with("\"steps\":[{sixteen}]") is :funnel(_)
   expect funnel_with("\"steps\":[{sixteen},{step}]") fails Problem { .. }
 }
+
+// Other tests read replies with the types that write them, so they wouldn't notice a new spelling.
+test "replies are spelled as README.md says" {
+  handle = Handle { token: "9f" }
+  steps = [
+    StepTotal { event: :start_trial, visitors: 5, median_delay_seconds: none },
+    StepTotal { event: :pay, visitors: 2, median_delay_seconds: 60 },
+  ]
+  totals = Totals { id: 1, searched: 8, total: 9, steps }
+  totals_fields = `"id":1,"searched":8,"total":9,"steps":[{"event":"start_trial","visitors":5},`
+    + `{"event":"pay","visitors":2,"median_delay_seconds":60}]`
+  problem = Problem { id: 1, code: :group_canceled, message: "why" }
+  problem_fields = `"id":1,"code":"group_canceled","message":"why"`
+
+  cases: List<(Reply, Text)> = [
+    (
+      :accepted(Accepted {
+        id: 1,
+        dropped_out: handle,
+        stopped_before: [Handle { ..handle, depth: 0 }],
+      }),
+      `"accepted","id":1,"dropped_out":"9f","stopped_before":["9f.0"]`,
+    ),
+    (:accepted(Accepted { id: 1 }), `"accepted","id":1`),
+    (:progress(totals), `"progress",` + totals_fields),
+    (:done(totals), `"done",` + totals_fields),
+    (
+      :members(Members { id: 1, total: 3, visitors: [4, 7], more: true }),
+      `"members","id":1,"total":3,"visitors":[4,7],"more":true`,
+    ),
+    (
+      :history(HistoryReply { id: 1, events: [Event { kind: :pay, at: 30 }] }),
+      `"history","id":1,"events":[{"event":"pay","at":30}]`,
+    ),
+    (:canceled(CallRef { id: 1 }), `"canceled","id":1`),
+    (:released(CallRef { id: 1 }), `"released","id":1`),
+    (:failed(problem), `"failed",` + problem_fields),
+    (:refused(problem), `"refused",` + problem_fields),
+    (
+      :goodbye(Problem { ..problem, id: none, code: :idle }),
+      `"goodbye","code":"idle","message":"why"`,
+    ),
+  ]
+
+  for (reply, fields) in cases { expect reply.line() == "\{\"type\":{fields}}\n" }
+}
+
+test "events and error codes are spelled as README.md says" {
+  expect EventKind.all.map(kind => kind.name).join(" ")
+    == "visit_site view_pricing start_trial create_project invite_teammate hit_error "
+      + "contact_support cancel_trial pay"
+  expect Reason.all.map(reason => reason.name).sorted().join(" ")
+    == "bad_request group_canceled id_in_use idle line_too_long nothing_to_cancel "
+      + "nothing_to_release server_full shutting_down too_many_calls unknown_group unknown_visitor"
+}
