@@ -1,4 +1,5 @@
-// Checks the built server on real sockets, at its largest sizes and when memory is short.
+// Checks the built server on real sockets: as README.md runs it, at its largest sizes and when
+// memory is short.
 import exec
 import json
 import net
@@ -6,16 +7,15 @@ import settings
 import tasks
 import server/listener { Connection }
 
-fn with_server<E>(port: net.Port, visitors: Int, memory: Int, exercise: fn() fails E) {
+fn with_server<E>(port: net.Port, options: [Text], memory: Int, exercise: fn() fails E) {
   program = Env.get("PROGRAM") else panic("PROGRAM isn't set")
-  command = exec.any_program("env", [
+  arguments: List<Text> = [
     "STET_MEMORY={memory}",
     copy Str(program),
     "--listen",
     "127.0.0.1:{port}",
-    "--visitors",
-    "{visitors}",
-  ])
+  ]
+  command = exec.any_program("env", arguments + options)
   :started(server) = exec.start(command, exec.Start { output: :pipe, error: :inherit })
     else panic("the server didn't start")
   if Exec.stream(server, :output)?.next() is none { panic("the server didn't start") }
@@ -44,6 +44,51 @@ fn receive(edit client: Connection, expected: Str) -> json.Doc {
 fn longest_funnel(id: Int) -> Text {
   steps = List.filled(16, `{"event":"visit_site"}`).join(",")
   "\{\"op\":\"funnel\",\"id\":{id},\"steps\":[{steps}]}\n"
+}
+
+// This is README.md's example, with every option at its default. The second client closes its
+// sending side while its call is still waiting.
+fn check_example(port: net.Port) {
+  with_client(port, owner => {
+    owner.send(
+      `{"op":"funnel","id":1,"within_seconds":604800,"unless":["cancel_trial"],"steps":[`
+        + `{"event":"start_trial"},{"event":"create_project"},{"event":"invite_teammate"},`
+        + `{"event":"pay"}]}`
+        + "\n"
+    )
+    handle = "{receive(edit owner, "accepted").at("dropped_out").text()}"
+
+    socket = net.connect("127.0.0.1", port)
+    socket.add(
+      "\{\"op\":\"funnel\",\"id\":2,\"group\":\"{handle}\","
+        + `"steps":[{"event":"hit_error"},{"event":"contact_support","within_seconds":3600}]}`
+        + "\n"
+    )
+    Net.shutdown(socket)
+    var other = listener.wrap_outgoing(socket.id(), 5m)
+    _ = receive(edit other, "accepted")
+
+    if receive(edit owner, "progress").at("searched").int() != 20_000 { panic("a wrong portion") }
+    expect_done(
+      edit owner,
+      `{"type":"done","id":1,"searched":1000000,"total":1000000,"steps":[`
+        + `{"event":"start_trial","visitors":599634},`
+        + `{"event":"create_project","visitors":368817,"median_delay_seconds":1990},`
+        + `{"event":"invite_teammate","visitors":187117,"median_delay_seconds":32500},`
+        + `{"event":"pay","visitors":72462,"median_delay_seconds":198000}]}`,
+    )
+    expect_done(
+      edit other,
+      `{"type":"done","id":2,"searched":527172,"total":527172,"steps":[`
+        + `{"event":"hit_error","visitors":136809},`
+        + `{"event":"contact_support","visitors":4700,"median_delay_seconds":1950}]}`,
+    )
+  })
+}
+
+fn expect_done(edit client: Connection, expected: Str) {
+  found = "{receive(edit client, "done").root().json()}"
+  if found != expected { panic("expected {expected}, but got {found}") }
 }
 
 // Another connection lists the dropouts, and asks before they're known.
@@ -103,7 +148,8 @@ fn check_short_of_memory(port: net.Port) {
 
 fn main() {
   port = settings.port("PORT") else panic("PORT isn't set")
-  with_server(port, visitors: 10_000_000, memory: 256 << 20, () => check_largest_funnel(port))
-  with_server(port, visitors: 30_000, memory: 2 << 30, () => check_many_clients(port))
-  with_server(port, visitors: 300_000, memory: 64 << 20, () => check_short_of_memory(port))
+  with_server(port, [], memory: 256 << 20, () => check_example(port))
+  with_server(port, ["--visitors", "10000000"], memory: 256 << 20, () => check_largest_funnel(port))
+  with_server(port, ["--visitors", "30000"], memory: 2 << 30, () => check_many_clients(port))
+  with_server(port, ["--visitors", "300000"], memory: 64 << 20, () => check_short_of_memory(port))
 }
