@@ -9,7 +9,11 @@ pub fn Group.new(take members: BitSet) -> Group {
   Group { members: Frozen.of(members), size }
 }
 
-pub fn Group.everyone(visitors: Size) -> Group { Group(BitSet().complement(visitors)) }
+pub fn Group.everyone(visitors: Size) -> Group {
+  claim every visitor: Size { result.has(visitor) == (visitor < visitors) }
+
+  Group(BitSet().complement(visitors))
+}
 
 pub fn Group.has(self, visitor: Int) -> Bool { @members.value.has(visitor) }
 
@@ -27,6 +31,7 @@ pub fn Scan.take_portion(edit self, size: Size) -> List<Size> {
 
   claim every at in 1..result.size { result[at - 1] < result[at] }
   claim @next >= old @next and identical(@group, old @group)
+  claim @taken == old @taken + result.size
   claim result.size == size or (result.size < size and @is_finished())
 
   var portion = List<Size>()
@@ -41,9 +46,7 @@ pub fn Scan.take_portion(edit self, size: Size) -> List<Size> {
 }
 
 pub fn Scan.is_finished(self) -> Bool {
-  claim if result {
-    every visitor: Size { visitor < @next or not @group.has(visitor) }
-  }
+  claim result == every visitor: Size { visitor < @next or not @group.has(visitor) }
 
   @group.members.value.first_from(@next) is none
 }

@@ -29,11 +29,15 @@ pub Handle is FromText {
 
 // Returns whether a funnel with this many steps has such a group.
 pub fn Handle.fits(self, steps: Size) -> Bool {
+  claim result == not (@depth is some(depth) and depth >= steps)
+
   if @depth is some(depth) { depth < steps } else { true }
 }
 
 pub fn Handle.pick(self, dropouts: Dropouts) -> Group {
   require @fits(dropouts.stopped_before.size)
+  claim if @depth is none { identical(result, dropouts.dropped_out) }
+  claim if @depth is some(depth) { identical(result, dropouts.stopped_before[depth]) }
 
   if @depth is some(depth) { dropouts.stopped_before[depth] } else { dropouts.dropped_out }
 }

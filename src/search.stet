@@ -9,13 +9,14 @@ import ./groups { Group, Scan }
 import ./tally { Dropouts, Tally }
 
 pub type Search {
-  source: Dataset,
-  question: Funnel,
+  pub readonly source: Dataset,
+  pub readonly question: Funnel,
   pub readonly scan: Scan,
   tally: Tally,
   delays: List<Delays>,  // One for each step. The first step's stays empty.
 }
   claim @tally.reached.size == @question.steps.size and @tally.next_visitor <= @scan.next
+  claim @scan.taken == @tally.counted.size
 
   // Those who've been counted are exactly the group's members so far, each by their furthest
   // attempt.
@@ -28,6 +29,9 @@ pub type Search {
   }
 
 pub fn Search.new(source: Dataset, take question: Funnel, take group: Group) -> Search {
+  claim result.source == source and identical(result.question, question)
+  claim identical(result.scan.group, group) and result.scan.next == 0
+
   steps = question.steps.size
   Search {
     source,
@@ -43,6 +47,10 @@ pub data Interrupted {}
 
 // Searches the next portion on a helper thread, so that other connections are served meanwhile.
 pub fn Search.advance(edit self, portion_size: Size) fails Interrupted {
+  // It stays the same search.
+  claim @source == old @source and identical(@question, old @question)
+  claim identical(@scan.group, old @scan.group)
+
   var scan = @scan
   visitors = scan.take_portion(portion_size)
   source = @source
@@ -56,6 +64,7 @@ pub fn Search.advance(edit self, portion_size: Size) fails Interrupted {
   for at, times in found.value {
     invariant at == visitors.size or @tally.next_visitor <= visitors[at]
     invariant @tally.reached.size == @question.steps.size and @tally.next_visitor <= scan.next
+    invariant @tally.counted.size == @scan.taken + at
     invariant every visitor: Size {
       @tally.counted.any(entry => entry.visitor == visitor)
         == ((@scan.group.has(visitor) and visitor < @scan.next) or visitors[..at].has(visitor))
@@ -72,6 +81,9 @@ pub fn Search.advance(edit self, portion_size: Size) fails Interrupted {
 // Returns when each step of the furthest attempt was taken.
 fn step_times(question: Funnel, history: History) -> List<Seconds> {
   claim result.size == question.furthest_attempt(history).size
+  claim every step, position in question.furthest_attempt(history) {
+    result[step] == history.events[position].at
+  }
 
   question.furthest_attempt(history).map(position => history.events[position].at)
 }
@@ -80,6 +92,16 @@ pub data StepTotal { event: EventKind, visitors: Int, median_delay_seconds: Seco
 pub StepTotal is Json
 
 pub fn Search.totals(self) -> List<StepTotal> {
+  claim result.size == @question.steps.size
+  claim every step, total in result {
+    total.event == @question.steps[step].event
+      and total.visitors == @tally.counted.count(entry => entry.depth > step)
+  }
+
+  // No step has more visitors than the one before, or than were searched.
+  claim every step in 1..result.size { result[step].visitors <= result[step - 1].visitors }
+  claim every total in result { 0 <= total.visitors <= @scan.taken }
+
   List.filled_by(@question.steps.size, step => StepTotal {
     event: @question.steps[step].event,
     visitors: @tally.reached[step],
@@ -87,9 +109,26 @@ pub fn Search.totals(self) -> List<StepTotal> {
   })
 }
 
+fn Search.depth_of(self, visitor: Size) -> Size {
+  @question.furthest_attempt(@source.history(visitor)).size
+}
+
 // This is the only way to a search's groups, so nobody sees part of one.
 pub fn Search.dropouts(self) -> Dropouts {
   proved require @scan.is_finished()
+
+  // Of the whole group that was searched, each has exactly those who dropped out there.
+  claim result.stopped_before.size == @question.steps.size
+  claim every depth, members in result.stopped_before {
+    every visitor: Size {
+      members.has(visitor) == (@scan.group.has(visitor) and @depth_of(visitor) == depth)
+    }
+  }
+
+  claim every visitor: Size {
+    result.dropped_out.has(visitor)
+      == (@scan.group.has(visitor) and 0 < @depth_of(visitor) < @question.steps.size)
+  }
 
   @tally.dropouts()
 }

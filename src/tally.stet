@@ -67,6 +67,13 @@ pub fn Tally.add(edit self, visitor: Size, depth: Size) {
 pub data Dropouts { dropped_out: Group, stopped_before: List<Group> }
 
 pub fn Tally.dropouts(self) -> Dropouts {
+  claim result.stopped_before.size == @stopped_before.size
+  claim every step, members in result.stopped_before {
+    every visitor: Size { members.has(visitor) == @stopped_before[step].has(visitor) }
+  }
+
+  claim every visitor: Size { result.dropped_out.has(visitor) == @dropped_out.has(visitor) }
+
   Dropouts {
     dropped_out: Group(copy @dropped_out),
     stopped_before: @stopped_before.map(members => Group(copy members)),
