@@ -2,7 +2,7 @@
 import cores
 import json { Json }
 import ./dataset { Dataset }
-import ./delays { Delays }
+import ./delays { Delays, is_median }
 import ./events { EventKind, History, Seconds }
 import ./funnel { Funnel }
 import ./groups { Group, Scan }
@@ -14,6 +14,8 @@ pub type Search {
   pub readonly scan: Scan,
   tally: Tally,
   delays: List<Delays>,  // One for each step. The first step's stays empty.
+  // One for each visitor who's been counted.
+  times: ProofOnly<List<List<Seconds>>> = proof_only([]),
 }
   claim @tally.reached.size == @question.steps.size and @tally.next_visitor <= @scan.next
   claim @scan.taken == @tally.counted.size
@@ -27,6 +29,21 @@ pub type Search {
   claim every entry in @tally.counted {
     entry.depth == step_times(@question, @source.history(entry.visitor)).size
   }
+
+  // A step's delays are those of exactly the counted visitors who reached it.
+  claim @times.size == @tally.counted.size and @delays.size == @question.steps.size
+  claim every at, entry in @tally.counted {
+    @times[at] == step_times(@question, @source.history(entry.visitor))
+  }
+  claim every step, seen in @delays { seen.added == delays_before(step, @times) }
+
+spec fn delays_before(step: Int, attempts: [List<Seconds>]) -> [Int] {
+  attempts.filter(times => 0 < step < times.size).map(times => delay_before(step, times))
+}
+
+spec fn delay_before(step: Int, times: [Seconds]) -> Int {
+  if 0 < step < times.size { times[step] - times[step - 1] } else { 0 }
+}
 
 pub fn Search.new(source: Dataset, take question: Funnel, take group: Group) -> Search {
   claim result.source == source and identical(result.question, question)
@@ -65,6 +82,12 @@ pub fn Search.advance(edit self, portion_size: Size) fails Interrupted {
     invariant at == visitors.size or @tally.next_visitor <= visitors[at]
     invariant @tally.reached.size == @question.steps.size and @tally.next_visitor <= scan.next
     invariant @tally.counted.size == @scan.taken + at
+    invariant @times.size == @tally.counted.size and @delays.size == @question.steps.size
+    invariant every index, entry in @tally.counted {
+      @times[index] == step_times(@question, @source.history(entry.visitor))
+    }
+
+    invariant every step, seen in @delays { seen.added == delays_before(step, @times) }
     invariant every visitor: Size {
       @tally.counted.any(entry => entry.visitor == visitor)
         == ((@scan.group.has(visitor) and visitor < @scan.next) or visitors[..at].has(visitor))
@@ -72,10 +95,29 @@ pub fn Search.advance(edit self, portion_size: Size) fails Interrupted {
 
     prove times.size == step_times(@question, @source.history(visitors[at])).size
     @tally.add(visitors[at], times.size)
-    for step in 1..times.size { @delays[step].add(times[step] - times[step - 1]) }
+    prove times == step_times(@question, @source.history(visitors[at]))
+    add_delays(edit @delays, times)
+    prove every step in 0..@delays.size {
+      delays_before(step, @times + [times])
+        == delays_before(step, @times)
+          + if 0 < step < times.size { [delay_before(step, times)] } else { [] }
+    }
+
+    @times = proof_only(@times + [times])
   }
 
   @scan = scan
+}
+
+fn add_delays(edit by_step: [Delays], times: [Seconds]) {
+  require times.size <= by_step.size
+  claim every step, seen in by_step {
+    seen.added
+      == (old by_step)[step].added
+        + if 0 < step < times.size { [delay_before(step, times)] } else { [] }
+  }
+
+  for step in 1..times.size { by_step[step].add(times[step] - times[step - 1]) }
 }
 
 // Returns when each step of the furthest attempt was taken.
@@ -96,6 +138,10 @@ pub fn Search.totals(self) -> List<StepTotal> {
   claim every step, total in result {
     total.event == @question.steps[step].event
       and total.visitors == @tally.counted.count(entry => entry.depth > step)
+  }
+
+  claim every step, total in result {
+    is_median(total.median_delay_seconds, delays_before(step, @times))
   }
 
   // No step has more visitors than the one before, or than were searched.
