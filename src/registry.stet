@@ -30,6 +30,22 @@ pub type Registry {
   clients_so_far: Int = 0,
   pub readonly unfinished_groups: Int = 0,  // A funnel has one for each step, and one overall.
 }
+  claim every client: ClientId { not @clients.has(client) or Int(client) <= @clients_so_far }
+
+  // A funnel's groups belong to one call of one client.
+  claim every client: ClientId {
+    every call: CallId {
+      every token: Token {
+        if @owns(client, call, token) {
+          @promises.has(token) and every other: ClientId {
+            every other_call: CallId {
+              if @owns(other, other_call, token) { other == client and other_call == call }
+            }
+          }
+        }
+      }
+    }
+  }
 
 fn Registry.visit_tables(edit self, edit visitor: Visitor) {
   @promises.visit(edit visitor)
@@ -55,7 +71,58 @@ spec fn Registry.was_told(self, client: ClientId, notice: Notice) -> Bool {
   told.notices.last() is some(last) and identical(last, notice)
 }
 
+spec fn Registry.notices_of(self, client: ClientId) -> [Notice] {
+  if @clients.get(client) is some(found) { found.notices } else { [] }
+}
+
+// No client has lost a notice that it had yet to read.
+spec fn Registry.keeps_notices(self, before: Registry) -> Bool {
+  every client: ClientId {
+    before.notices_of(client).size <= @notices_of(client).size
+      and every at, notice in before.notices_of(client) {
+        identical(@notices_of(client)[at], notice)
+      }
+  }
+}
+
+// No client has any new notice but this one.
+spec fn Registry.adds_only(self, before: Registry, notice: Notice) -> Bool {
+  every client: ClientId {
+    every at in before.notices_of(client).size..@notices_of(client).size {
+      identical(@notices_of(client)[at], notice)
+    }
+  }
+}
+
+// The groups that weren't this client's are as they were.
+spec fn Registry.keeps_others(self, before: Registry, client: ClientId) -> Bool {
+  every token: Token {
+    identical(@promises.get(token), before.promises.get(token))
+      or any call: CallId { before.owns(client, call, token) }
+  }
+}
+
+// The call's groups are gone, and each connected client that was waiting for them has a notice.
+spec fn Registry.has_withdrawn(self, before: Registry, client: ClientId, call: CallId) -> Bool {
+  every token: Token {
+    if before.owns(client, call, token) {
+      not @promises.has(token) and every waiter: ClientId {
+        if before.is_waiting(waiter, token) and @clients.has(waiter) { @has_cancel(waiter, token) }
+      }
+    }
+  }
+}
+
+spec fn Registry.has_cancel(self, client: ClientId, token: Token) -> Bool {
+  any at in 0..@notices_of(client).size {
+    @notices_of(client)[at].token == token and @notices_of(client)[at].outcome is :canceled
+  }
+}
+
 pub fn Registry.join(edit self) -> ClientId {
+  // No two connections share an id, so neither can act for the other.
+  claim not (old @clients).has(result) and @clients.has(result)
+
   @clients_so_far += 1
   client = ClientId(@clients_so_far)
   @clients.put(client, Client {})
@@ -64,14 +131,62 @@ pub fn Registry.join(edit self) -> ClientId {
 
 // Forgets the client, and withdraws its groups. It's safe to repeat.
 pub fn Registry.leave(edit self, edit tx: Tx, client: ClientId) {
+  claim not @clients.has(client) and @keeps_others(old self, client)
+  claim every call: CallId { @has_withdrawn(old self, client, call) }
+
   calls = @clients.get(client)?.tokens.keys() else return
-  for call in calls { @withdraw(edit tx, client, call) }
+  for at, call in calls {
+    invariant @clients.has(client) and @keeps_others(old self, client)
+    invariant every done in calls[..at] { @has_withdrawn(old self, client, done) }
+    invariant every other: CallId {
+      every token: Token {
+        @owns(client, other, token)
+          == ((old self).owns(client, other, token) and not calls[..at].has(other))
+      }
+    }
+
+    invariant every other: CallId {
+      every token: Token {
+        if @owns(client, other, token) {
+          identical(@promises.get(token), (old self).promises.get(token))
+        }
+      }
+    }
+
+    spec before = self
+    @withdraw(edit tx, client, call)
+    prove every waiter: ClientId { @clients.has(waiter) == before.clients.has(waiter) }
+    prove every waiter: ClientId {
+      every token: Token {
+        if before.has_cancel(waiter, token) { @has_cancel(waiter, token) }
+      }
+    }
+
+    prove every waiter: ClientId {
+      every token: Token {
+        if before.owns(client, call, token)
+            and before.is_waiting(waiter, token)
+            and @clients.has(waiter) {
+          @was_told(waiter, Notice { token, outcome: :canceled })
+            and @notices_of(waiter).size > 0
+            and @notices_of(waiter)[@notices_of(waiter).size - 1].token == token
+            and @has_cancel(waiter, token)
+        }
+      }
+    }
+
+    prove not calls[..at].has(call)
+    prove @has_withdrawn(old self, client, call)
+    prove every done in calls[..at] { @has_withdrawn(old self, client, done) }
+  }
+
   @clients.remove(client)
 }
 
 // Promises a call's groups, under a token that's never been used.
 pub fn Registry.promise(edit self, client: ClientId, call: CallId, token: Token, steps: Size) {
   require not @promises.has(token)
+  claim @owns(client, call, token) and identical(@promises.get(token), some(Promise { steps }))
 
   @clients.at_to_edit(client).tokens[call] = token
   @promises.put(token, Promise { steps })
@@ -85,6 +200,22 @@ pub fn Registry.fulfill(
   call: CallId,
   dropouts: Dropouts,
 ) {
+  // These groups are what the call's own handles give from now on, and no others change.
+  claim every other: Token {
+    if (old self).owns(client, call, other) {
+      @promises.get(other) is some(kept) and identical(kept.dropouts, some(dropouts))
+    } else {
+      identical(@promises.get(other), (old self).promises.get(other))
+    }
+  }
+
+  claim @keeps_notices(old self)
+  claim every owned: Token {
+    if (old self).owns(client, call, owned) {
+      @adds_only(old self, Notice { token: owned, outcome: :complete(dropouts) })
+    }
+  }
+
   claim every owned: Token {
     every waiter: ClientId {
       if (old self).owns(client, call, owned) and (old self).is_waiting(waiter, owned) {
@@ -117,6 +248,14 @@ pub fn Registry.withdraw(edit self, edit tx: Tx, client: ClientId, call: CallId)
     }
   }
 
+  claim every owned: Token {
+    if (old self).owns(client, call, owned) {
+      not @promises.has(owned) and @adds_only(old self, Notice { token: owned, outcome: :canceled })
+    }
+  }
+
+  claim @keeps_notices(old self)
+
   token = @clients.at_to_edit(client).tokens.swap_remove(call) else return
   promise = copy @promises.at(token)
   if promise.dropouts is none { @unfinished_groups -= promise.steps + 1 }
@@ -126,6 +265,11 @@ pub fn Registry.withdraw(edit self, edit tx: Tx, client: ClientId, call: CallId)
 
 fn Registry.tell(edit self, edit tx: Tx, waiters: [ClientId], notice: Notice) {
   claim every waiter in waiters { @was_told(waiter, notice) }
+  claim @keeps_notices(old self) and @adds_only(old self, notice)
+  claim every client: ClientId {
+    @clients.has(client) == (old @clients).has(client)
+      and identical(@clients.get(client)?.tokens, (old @clients).get(client)?.tokens)
+  }
 
   for waiter in waiters {
     edit client = @clients.get_to_edit(waiter) else continue  // It has left since it asked.
@@ -143,7 +287,24 @@ pub fn Registry.look_up(edit self, client: ClientId, handle: Handle) -> Lookup {
     == (old @promises.get(handle.token) is some(found)
       and handle.fits(found.steps)
       and found.dropouts is not none)
+  claim if result is :ready(group) {
+    old @promises.get(handle.token) is some(found)
+      and found.dropouts is some(made)
+      and identical(group, handle.pick(made))
+  }
+
+  claim (result is :unknown)
+    == not (old @promises.get(handle.token) is some(found) and handle.fits(found.steps))
   claim if result is :pending { @is_waiting(client, handle.token) }
+
+  // Nobody who's still connected loses their place.
+  claim every waiter: ClientId {
+    every token: Token {
+      if (old self).is_waiting(waiter, token) and @clients.has(waiter) {
+        @is_waiting(waiter, token)
+      }
+    }
+  }
 
   edit promise = @promises.get_to_edit(handle.token) else return :unknown
   if not handle.fits(promise.steps) { return :unknown }
@@ -159,5 +320,7 @@ pub fn Registry.has_notices(self, client: ClientId) -> Bool {
 }
 
 pub fn Registry.take_notices(edit self, client: ClientId) -> List<Notice> {
+  claim identical(result[..], (old self).notices_of(client)) and @notices_of(client).is_empty()
+
   replace(edit @clients.at_to_edit(client).notices, [])
 }
