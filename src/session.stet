@@ -5,12 +5,12 @@ import server/config
 import ./dataset { Dataset }
 import ./funnel { Funnel }
 import ./groups { Group, Scan }
-import ./handles { Handle }
+import ./handles { Handle, Token }
 import ./protocol {
   Accepted, CallId, CallRef, FunnelRequest, HistoryReply, HistoryRequest, Members, MembersRequest,
   Reason, Reply, Request, Totals,
 }
-import ./registry { ClientId, Groups, Notice }
+import ./registry { ClientId, Groups, Notice, Registry }
 import ./search { Search }
 
 const max_calls = 64
@@ -32,6 +32,32 @@ pub unique type Session {
   running: Deque<Running> = Deque(),
   finished: Set<CallId> = Set(),  // These funnels keep their ids until their groups are released.
 } cleanup leave(client)
+  // A waiting call shares its id with no other unfinished call.
+  claim has_distinct_ids(@waiting)
+  claim every call in @waiting {
+    every other in @running.items() { other.id != call.id }
+  }
+
+spec fn has_distinct_ids(calls: [Waiting]) -> Bool {
+  every later in 0..calls.size {
+    every earlier in 0..later { calls[earlier].id != calls[later].id }
+  }
+}
+
+spec fn Session.waiting_for(self, token: Token) -> [Waiting] {
+  @waiting.filter(call => call.handle.token == token)
+}
+
+// Says that this call is about to put this question to the whole of this group.
+spec fn Running.begins(self, id: CallId, question: Question, group: Group) -> Bool {
+  @id == id and match @work {
+    :searching(work) => question is :funnel(asked)
+      and identical(work.question, asked)
+      and identical(work.scan.group, group)
+      and work.scan.next == 0
+    :listing(scan, _) => question is :members(_) and identical(scan.group, group) and scan.next == 0
+  }
+}
 
 pub fn Session.new(source: Dataset, portion_size: PortionSize) -> Session {
   Session { client: shared_state.change(Groups, (state, _) => state.join()), source, portion_size }
@@ -57,6 +83,25 @@ fn Session.carry_out(edit self, request: Request) -> Reply fails Reason {
 }
 
 fn Session.start_funnel(edit self, request: FunnelRequest) -> Reply fails Reason {
+  // The question that's taken on is the one that was asked.
+  claim before Session.start(_, id, about, question) {
+    id == request.id
+      and about == request.group
+      and question is :funnel(asked)
+      and asked.steps == request.steps
+      and asked.within_seconds == request.within_seconds
+      and asked.unless == request.unless
+  }
+
+  // Each handle in the reply names its own depth.
+  claim if succeeds {
+    result is :accepted(Accepted { id, dropped_out: some(all), stopped_before: some(by_depth) })
+      and id == request.id
+      and all.depth is none
+      and by_depth.size == request.steps.size
+      and every depth, handle in by_depth { handle.token == all.token and handle.depth == depth }
+  }
+
   steps = request.steps.size
   if not @has_memory_for(steps) { fail Reason.server_full }
 
@@ -87,6 +132,24 @@ fn Session.start_members(edit self, request: MembersRequest) -> Reply fails Reas
 
 // Takes on a call about a group, or about everyone.
 fn Session.start(edit self, id: CallId, about: Handle?, question: Question) fails Reason {
+  // It begins at once only on everyone, or on a group that the registry gave for its handle.
+  claim before Session.run(_, _, _, group) {
+    if about is some(handle) {
+      any Registry.look_up(_, _, asked) returned :ready(found) {
+        asked == handle and identical(found, group)
+      }
+    } else {
+      every visitor: Size { group.has(visitor) == (visitor < old @source.visitors) }
+    }
+  }
+
+  claim before Session.run(_, run_id, asked, _) { run_id == id and identical(asked, question) }
+  claim if succeeds {
+    Session.run called
+      or (about is some(handle)
+        and identical(@waiting, old @waiting + [Waiting { id, handle, question }]))
+  }
+
   @check_unused(id)
   if @waiting.size + @running.size + @finished.size >= max_calls { fail Reason.too_many_calls }
 
@@ -99,6 +162,11 @@ fn Session.start(edit self, id: CallId, about: Handle?, question: Question) fail
 }
 
 fn Session.run(edit self, id: CallId, question: Question, group: Group) {
+  proved require every call in @waiting { call.id != id }
+  claim @running.size == old @running.size + 1
+    and @running[@running.size - 1].begins(id, question, group)
+  claim every at in 0..old @running.size { identical(@running[at], (old @running)[at]) }
+
   work: Work = match question {
     :funnel(asked) => :searching(Search(@source, asked, group))
     :members(limit) => :listing(Scan(group), min(limit else group.size, group.size))
@@ -127,6 +195,11 @@ fn Session.release(edit self, id: CallId) -> Reply fails Reason {
 
 // Ends a call and withdraws its groups, which fails any calls that are waiting for them.
 fn Session.forget(edit self, id: CallId) {
+  claim identical(@waiting, (old @waiting).filter(call => call.id != id))
+  claim identical(@running.items(), (old @running.items()).filter(call => call.id != id))
+  claim Registry.withdraw called
+  claim before Registry.withdraw(_, _, client, call) { client == old @client and call == id }
+
   @waiting.retain(call => call.id != id)
   @running.retain(call => call.id != id)
   @finished.swap_remove(id)
@@ -168,21 +241,71 @@ pub fn Session.take_turn(edit self) -> List<Reply> fails search.Interrupted {
 }
 
 fn Session.end_waits(edit self, notice: Notice) -> List<Reply> {
+  // The calls that wait for other groups go on waiting.
+  claim identical(@waiting, (old @waiting).filter(call => call.handle.token != notice.token))
+
+  // Those that wait for these groups each begin on their own, and none fails.
+  claim if notice.outcome is :complete(dropouts) {
+    result.is_empty()
+      and @running.size == old @running.size + (old self).waiting_for(notice.token).size
+      and every at, call in (old self).waiting_for(notice.token) {
+        @running[old @running.size + at].begins(call.id, call.question, call.handle.pick(dropouts))
+      }
+  }
+
+  // Or they all fail, and no other call does.
+  claim if notice.outcome is :canceled {
+    identical(@running.items(), old @running.items())
+      and result.size == (old self).waiting_for(notice.token).size
+      and every at, call in (old self).waiting_for(notice.token) {
+        result[at] is :failed(problem) and problem.id == call.id and problem.code is :group_canceled
+      }
+  }
+
+  // A call that fails withdraws its own groups, which passes the failure down the chain.
+  claim if notice.outcome is :canceled {
+    every call in (old self).waiting_for(notice.token) { Session.forget(_, call.id) called }
+  }
+
   ended = @waiting.filter(call => call.handle.token == notice.token)
   @waiting.retain(call => call.handle.token != notice.token)
   match notice.outcome {
     :complete(dropouts) => {
-      for call in ended { @run(call.id, call.question, call.handle.pick(dropouts)) }
+      for at, call in ended {
+        invariant @running.size == old @running.size + at
+        invariant every done in 0..at {
+          @running[old @running.size + done].begins(
+            ended[done].id,
+            ended[done].question,
+            ended[done].handle.pick(dropouts),
+          )
+        }
+
+        @run(call.id, call.question, call.handle.pick(dropouts))
+      }
+
       []
     }
     :canceled => {
-      for call in ended { @forget(call.id) }
+      spec left = @waiting
+      prove every call in ended {
+        every other in left { other.id != call.id }
+      }
+
+      for call in ended {
+        invariant identical(@waiting, left) and identical(@running.items(), old @running.items())
+
+        @forget(call.id)
+      }
+
       ended.map(call => Reply.failed(Reason.group_canceled.problem(call.id)))
     }
   }
 }
 
 fn Session.advance(edit self, take call: Running) -> Reply fails search.Interrupted {
+  proved require every other in @waiting { other.id != call.id }
+
   Running { id, work } = take call
   match take work {
     :searching(progress) => @search_portion(id, progress)
@@ -191,6 +314,8 @@ fn Session.advance(edit self, take call: Running) -> Reply fails search.Interrup
 }
 
 fn Session.search_portion(edit self, id: CallId, take work: Search) -> Reply {
+  proved require every call in @waiting { call.id != id }
+
   work.advance(@portion_size)
   totals = Totals {
     id,
@@ -211,6 +336,8 @@ fn Session.search_portion(edit self, id: CallId, take work: Search) -> Reply {
 }
 
 fn Session.list_portion(edit self, id: CallId, take scan: Scan, wanted: Size) -> Reply {
+  proved require every call in @waiting { call.id != id }
+
   visitors = scan.take_portion(min(@portion_size, wanted - scan.taken))
   members = Members { id, total: scan.group.size, visitors, more: scan.taken < wanted }
   if members.more {
