@@ -18,6 +18,16 @@ data Options is cli.Cli {
 
 // The exit code is 2 for a bad option, and 1 for any other failure.
 fn main() {
+  // Every connection is served with the options that were given.
+  claim before talk.handle_connection(_, used) {
+    any cli.read<Options>(_, _, _, _, _) returned given {
+      used.source.seed == given.seed
+        and used.source.visitors == given.visitors
+        and used.portion_size == given.portion
+        and used.pause == given.pause
+    }
+  }
+
   Options { listen: address, visitors, seed, portion, pause } = cli.read<Options>("funnels")
   settings = talk.Settings { source: Dataset { seed, visitors }, portion_size: portion, pause }
   with Groups = registry.new() {

@@ -69,6 +69,11 @@ fn leave(client: ClientId) {
 
 // Returns the request's first reply. A request that's refused changes nothing.
 pub fn Session.answer(edit self, request: Request) -> Reply {
+  // A request can cancel or release only this connection's call, and only the one that it names.
+  claim before Registry.withdraw(_, _, client, call) {
+    client == old @client and request is :cancel(named) | :release(named) and call == named.id
+  }
+
   @carry_out(request) catch reason { :refused(reason.problem(request.id())) }
 }
 
@@ -231,6 +236,8 @@ pub fn Session.work_added(self) -> tasks.Notify { registry.notice_key(@client) }
 // Starts or fails the calls whose wait is over, and then does a portion of the call whose turn it
 // is. Returns what to tell the client.
 pub fn Session.take_turn(edit self) -> List<Reply> fails search.Interrupted {
+  claim before Registry.withdraw(_, _, client, _) { client == old @client }
+
   var replies = List<Reply>()
   for notice in shared_state.change(Groups, (state, _) => state.take_notices(@client)) {
     replies.append(@end_waits(notice))
@@ -315,6 +322,20 @@ fn Session.advance(edit self, take call: Running) -> Reply fails search.Interrup
 
 fn Session.search_portion(edit self, id: CallId, take work: Search) -> Reply {
   proved require every call in @waiting { call.id != id }
+
+  // The reply has the search's totals, and says `done` just when its groups have been handed in.
+  claim if succeeds {
+    result is :progress(totals) | :done(totals)
+      and totals.id == id
+      and any Search.totals(_) returned steps { totals.steps == steps }
+  }
+
+  claim if succeeds { (result is :done(_)) == Registry.fulfill called }
+  claim before Registry.fulfill(_, _, client, call, groups) {
+    client == old @client
+      and call == id
+      and any Search.dropouts(_) returned made { identical(made, groups) }
+  }
 
   work.advance(@portion_size)
   totals = Totals {
