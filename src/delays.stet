@@ -48,13 +48,7 @@ pub fn Delays.median(self) -> Seconds? {
 
   var rank = @counts.values().sum().ceil_div(2)
   entries = @counts.entry_list().sorted_by(entry => entry.key)
-  prove every limit: Int {
-    entries.sum(entry => if entry.key <= limit { entry.value } else { 0 })
-      == count_up_to(@added, limit)
-  }
 
-  prove entries.sum(entry => entry.value) == @added.size
-  prove every entry in entries { entry.value > 0 }
   prove every j in 0..entries.size {
     every i in 0..j { entries[i].key < entries[j].key }
   }

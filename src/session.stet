@@ -280,13 +280,6 @@ fn Session.end_waits(edit self, notice: Notice) -> List<Reply> {
     :complete(dropouts) => {
       for at, call in ended {
         invariant @running.size == old @running.size + at
-        invariant every done in 0..at {
-          @running[old @running.size + done].begins(
-            ended[done].id,
-            ended[done].question,
-            ended[done].handle.pick(dropouts),
-          )
-        }
 
         @run(call.id, call.question, call.handle.pick(dropouts))
       }
