@@ -155,7 +155,13 @@ pub fn Registry.leave(edit self, edit tx: Tx, client: ClientId) {
 
     spec before = self
     @withdraw(edit tx, client, call)
-    prove every waiter: ClientId { @clients.has(waiter) == before.clients.has(waiter) }
+
+    // This keeps the proof of the invariant about `owns` short.
+    prove every other: CallId {
+      calls[..at + 1].has(other) == (calls[..at].has(other) or other == call)
+    }
+
+    // Earlier cancels are still there to be read, and this one is each waiter's last notice.
     prove every waiter: ClientId {
       every token: Token {
         if before.has_cancel(waiter, token) { @has_cancel(waiter, token) }
@@ -167,17 +173,14 @@ pub fn Registry.leave(edit self, edit tx: Tx, client: ClientId) {
         if before.owns(client, call, token)
             and before.is_waiting(waiter, token)
             and @clients.has(waiter) {
-          @was_told(waiter, Notice { token, outcome: :canceled })
-            and @notices_of(waiter).size > 0
+          @notices_of(waiter).size > 0
             and @notices_of(waiter)[@notices_of(waiter).size - 1].token == token
             and @has_cancel(waiter, token)
         }
       }
     }
 
-    prove not calls[..at].has(call)
     prove @has_withdrawn(old self, client, call)
-    prove every done in calls[..at] { @has_withdrawn(old self, client, done) }
   }
 
   @clients.remove(client)
@@ -255,6 +258,14 @@ pub fn Registry.withdraw(edit self, edit tx: Tx, client: ClientId, call: CallId)
   }
 
   claim @keeps_notices(old self)
+
+  // No client comes or goes, and this one keeps its other calls' groups.
+  claim every anyone: ClientId { @clients.has(anyone) == (old @clients).has(anyone) }
+  claim every other: CallId {
+    every kept: Token {
+      @owns(client, other, kept) == ((old self).owns(client, other, kept) and other != call)
+    }
+  }
 
   token = @clients.at_to_edit(client).tokens.swap_remove(call) else return
   promise = copy @promises.at(token)

@@ -14,7 +14,7 @@ pub type Search {
   pub readonly scan: Scan,
   tally: Tally,
   delays: List<Delays>,  // One for each step. The first step's stays empty.
-  // One for each visitor who's been counted.
+  // For each visitor who's been counted, when they took their steps.
   times: ProofOnly<List<List<Seconds>>> = proof_only([]),
 }
   claim @tally.reached.size == @question.steps.size and @tally.next_visitor <= @scan.next
@@ -93,9 +93,8 @@ pub fn Search.advance(edit self, portion_size: Size) fails Interrupted {
         == ((@scan.group.has(visitor) and visitor < @scan.next) or visitors[..at].has(visitor))
     }
 
-    prove times.size == step_times(@question, @source.history(visitors[at])).size
-    @tally.add(visitors[at], times.size)
     prove times == step_times(@question, @source.history(visitors[at]))
+    @tally.add(visitors[at], times.size)
     add_delays(edit @delays, times)
     prove every step in 0..@delays.size {
       delays_before(step, @times + [times])

@@ -292,11 +292,7 @@ fn Session.end_waits(edit self, notice: Notice) -> List<Reply> {
         every other in left { other.id != call.id }
       }
 
-      for call in ended {
-        invariant identical(@waiting, left) and identical(@running.items(), old @running.items())
-
-        @forget(call.id)
-      }
+      for call in ended { @forget(call.id) }
 
       ended.map(call => Reply.failed(Reason.group_canceled.problem(call.id)))
     }
