@@ -18,7 +18,7 @@ data Options is cli.Cli {
 
 // The exit code is 2 for a bad option, and 1 for any other failure.
 fn main() {
-  // Every connection is served with the options that were given.
+  // Every connection is handed the options that were given.
   claim before talk.handle_connection(_, used) {
     any cli.read<Options>(_, _, _, _, _) returned given {
       used.source.seed == given.seed
