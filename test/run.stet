@@ -41,10 +41,12 @@ fn receive(edit client: Connection, expected: Str) -> json.Doc {
   }
 }
 
-fn longest_funnel(id: Int) -> Text {
-  steps = List.filled(16, `{"event":"visit_site"}`).join(",")
-  "\{\"op\":\"funnel\",\"id\":{id},\"steps\":[{steps}]}\n"
+fn funnel(id: Int, steps: Size) -> Text {
+  visits = List.filled(steps, `{"event":"visit_site"}`).join(",")
+  "\{\"op\":\"funnel\",\"id\":{id},\"steps\":[{visits}]}\n"
 }
+
+fn longest_funnel(id: Int) -> Text { funnel(id, 16) }
 
 // This is README.md's example, with every option at its default. The second client closes its
 // sending side while its call is still waiting.
@@ -146,10 +148,68 @@ fn check_short_of_memory(port: net.Port) {
   })
 }
 
+// Reads a call's replies to their end. It has to be answered in full, or else refused at once for
+// lack of memory.
+fn is_answered(edit client: Connection) -> Bool {
+  first = client.read_line(1 << 20)
+  if first.starts_with(`{"type":"refused","id":1,"code":"server_full"`) { return false }
+  if not first.starts_with(`{"type":"accepted"`) { panic("it got {first.utf8_lossy()}") }
+
+  loop {
+    line = client.read_line(1 << 20) catch why { panic("an accepted call was cut off: {why}") }
+    if line.starts_with(`{"type":"done"`) or line.ends_with(`"more":false}`) { return true }
+    if not (line.starts_with(`{"type":"progress"`) or line.ends_with(`"more":true}`)) {
+      panic("an accepted call ended with {line.utf8_lossy()}")
+    }
+  }
+}
+
+// Each client sends the request, closes its sending side, and waits before it reads. Returns how
+// many were answered.
+fn burst(port: net.Port, clients: Size, request: Str, delay: Duration = 0s) -> Size {
+  outcomes = tasks.map_index(clients, _ => {
+    socket = net.connect("127.0.0.1", port)
+    socket.add(request)
+    Net.shutdown(socket)
+    _ = tasks.sleep(delay)
+
+    var client = listener.wrap_outgoing(socket.id(), 5m)
+    is_answered(edit client)
+  })
+
+  outcomes.count(answered => answered)
+}
+
+fn check_burst_of_funnels(port: net.Port, steps: Size) {
+  if burst(port, 100, funnel(1, steps)) == 0 { panic("every funnel was refused") }
+}
+
+// The server has to hold a portion for each client that isn't reading yet.
+fn check_burst_of_listings(port: net.Port) {
+  with_client(port, owner => {
+    owner.send(`{"op":"funnel","id":1,"steps":[{"event":"pay"}]}` + "\n")
+    handle = "{receive(edit owner, "accepted").at("stopped_before").item(0).text()}"
+    _ = receive(edit owner, "done")
+
+    request = "\{\"op\":\"members\",\"id\":1,\"group\":\"{handle}\"}\n"
+    if burst(port, 100, request, delay: 2s) == 0 { panic("every listing was refused") }
+  })
+}
+
 fn main() {
   port = settings.port("PORT") else panic("PORT isn't set")
   with_server(port, [], memory: 256 << 20, () => check_example(port))
   with_server(port, ["--visitors", "10000000"], memory: 256 << 20, () => check_largest_funnel(port))
   with_server(port, ["--visitors", "30000"], memory: 2 << 30, () => check_many_clients(port))
   with_server(port, ["--visitors", "300000"], memory: 64 << 20, () => check_short_of_memory(port))
+
+  with_server(port, ["--visitors", "10000000"], memory: 72 << 20, () => {
+    _ = burst(port, 1, longest_funnel(1))
+  })
+
+  with_server(port, ["--visitors", "100000", "--portion", "100000"], memory: 64 << 20, () => {
+    check_burst_of_funnels(port, steps: 1)
+  })
+
+  with_server(port, ["--portion", "100000"], memory: 64 << 20, () => check_burst_of_listings(port))
 }
