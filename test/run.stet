@@ -156,7 +156,7 @@ fn is_answered(edit client: Connection) -> Bool {
   if not first.starts_with(`{"type":"accepted"`) { panic("it got {first.utf8_lossy()}") }
 
   loop {
-    line = client.read_line(1 << 20) catch why { panic("an accepted call was cut off: {why}") }
+    line = client.read_line(1 << 20) catch _ { panic("an accepted call was cut off") }
     if line.starts_with(`{"type":"done"`) or line.ends_with(`"more":false}`) { return true }
     if not (line.starts_with(`{"type":"progress"`) or line.ends_with(`"more":true}`)) {
       panic("an accepted call ended with {line.utf8_lossy()}")
@@ -180,20 +180,73 @@ fn burst(port: net.Port, clients: Size, request: Str, delay: Duration = 0s) -> S
   outcomes.count(answered => answered)
 }
 
-fn check_burst_of_funnels(port: net.Port, steps: Size) {
-  if burst(port, 100, funnel(1, steps)) == 0 { panic("every funnel was refused") }
+// Finishes a funnel, and returns a request to list most of the visitors, or none if it's refused.
+fn prepare_listing(edit owner: Connection) -> Text? {
+  owner.send(`{"op":"funnel","id":1,"steps":[{"event":"pay"}]}` + "\n")
+  reply = json.parse(owner.read_line(1 << 20))
+  if reply.at("code").opt_text() == "server_full" { return none }
+  handle = "{reply.at("stopped_before").item(0).text()}"
+  _ = receive(edit owner, "done")
+  "\{\"op\":\"members\",\"id\":1,\"group\":\"{handle}\"}\n"
 }
 
-// The server has to hold a portion for each client that isn't reading yet.
-fn check_burst_of_listings(port: net.Port) {
-  with_client(port, owner => {
-    owner.send(`{"op":"funnel","id":1,"steps":[{"event":"pay"}]}` + "\n")
-    handle = "{receive(edit owner, "accepted").at("stopped_before").item(0).text()}"
-    _ = receive(edit owner, "done")
+type Call = funnel(steps: Size) | listing
 
-    request = "\{\"op\":\"members\",\"id\":1,\"group\":\"{handle}\"}\n"
-    if burst(port, 100, request, delay: 2s) == 0 { panic("every listing was refused") }
+// This many clients all make this call at once.
+data Load { visitors: Int, portion: Int, clients: Size, call: Call }
+
+// Returns how many of the clients are answered by a server with this much memory.
+fn run_load(port: net.Port, load: Load, megabytes: Int) -> Size {
+  var answered: Size = 0
+  options: List<Text> = ["--visitors", "{load.visitors}", "--portion", "{load.portion}"]
+  with_server(port, options, memory: megabytes << 20, () => match load.call {
+    :funnel(steps) => answered = burst(port, load.clients, funnel(1, steps))
+    :listing => with_client(port, owner => {
+      // The server has to hold a portion for each client that isn't reading yet.
+      if prepare_listing(edit owner) is some(request) {
+        answered = burst(port, load.clients, request, delay: 1s)
+      }
+    })
   })
+
+  answered
+}
+
+// Whatever room the server thinks that it needs, it's tightest at the least memory that it accepts
+// a call with. So this looks for that, and knows nothing of how the room is worked out.
+fn check_at_least_memory(port: net.Port, load: Load) {
+  var megabytes = 16
+  while run_load(port, load, megabytes) == 0 {
+    megabytes += megabytes / 16
+    if megabytes > 128 { panic("{load} was refused with plenty of memory") }
+  }
+}
+
+// However short memory is, a call that's accepted is answered in full.
+fn check_accepted_calls_finish(port: net.Port) {
+  for portion in [20_000, 100_000] {
+    for call in [Call.funnel(1), :funnel(16), :listing] {
+      crowd = Load {
+        visitors: if call is :listing { 1_000_000 } else { 100_000 },
+        portion,
+        clients: 100,
+        call,
+      }
+
+      check_at_least_memory(port, crowd)
+      if run_load(port, crowd, 64) < 2 { panic("{crowd} was refused with memory to spare") }
+    }
+  }
+
+  // A group's list of bits has just doubled at 2.1 million visitors.
+  for (visitors, steps) in [(2_100_000, 1), (2_100_000, 4), (2_100_000, 16), (10_000_000, 16)] {
+    check_at_least_memory(port, Load {
+      visitors,
+      portion: 20_000,
+      clients: 1,
+      call: :funnel(steps),
+    })
+  }
 }
 
 fn main() {
@@ -202,14 +255,5 @@ fn main() {
   with_server(port, ["--visitors", "10000000"], memory: 256 << 20, () => check_largest_funnel(port))
   with_server(port, ["--visitors", "30000"], memory: 2 << 30, () => check_many_clients(port))
   with_server(port, ["--visitors", "300000"], memory: 64 << 20, () => check_short_of_memory(port))
-
-  with_server(port, ["--visitors", "10000000"], memory: 72 << 20, () => {
-    _ = burst(port, 1, longest_funnel(1))
-  })
-
-  with_server(port, ["--visitors", "100000", "--portion", "100000"], memory: 64 << 20, () => {
-    check_burst_of_funnels(port, steps: 1)
-  })
-
-  with_server(port, ["--portion", "100000"], memory: 64 << 20, () => check_burst_of_listings(port))
+  check_accepted_calls_finish(port)
 }
