@@ -15,6 +15,7 @@
 5. A call that uses an unfinished group waits for its full membership, and never answers from part of it.
 6. If that group is canceled, the call fails, and so does every call that waits on it in turn. None is left waiting.
 7. Nobody else can cancel my call, or release my groups.
+8. A call that's accepted isn't cut off for lack of memory.
 
 ## Other rules
 - A time limit includes its last second, and events in the same second count in the order that the history lists them.
@@ -27,4 +28,4 @@
 - A client that closes only its sending side still gets its answers. So a lost connection may only be noticed when the server next writes to it.
 - A connection with no unfinished call is closed an hour after its last request. One that stops partway through a request gets a minute.
 - Blank lines are ignored, and unknown fields are refused. A line that doesn't begin with `{` is refused, and ends the connection.
-- A funnel is refused with `server_full` if there isn't memory for its groups and those of all unfinished funnels.
+- A funnel or a listing is refused with `server_full` unless there's memory for it and for all unfinished calls. A connection with such calls needs room for a portion, which is 3 MB by default, so a smaller `--portion` lets more of them in.

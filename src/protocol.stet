@@ -5,7 +5,7 @@ import ./funnel { Funnel, Step }
 import ./handles { Handle }
 import ./search { StepTotal }
 
-const max_steps = 16
+pub const max_steps = 16
 
 // The client picks an id for each request, and every reply to it carries that id.
 pub type CallId = Int

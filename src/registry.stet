@@ -27,6 +27,7 @@ data Client { tokens: Map<CallId, Token> = Map(), notices: List<Notice> = [] }
 pub type Registry {
   promises: Table<Token, Promise> = Table(),
   clients: Table<ClientId, Client> = Table(),
+  busy: Table<ClientId, ()> = Table(),  // These clients have unfinished calls.
   clients_so_far: Int = 0,
   pub readonly unfinished_groups: Int = 0,  // A funnel has one for each step, and one overall.
 }
@@ -50,6 +51,7 @@ pub type Registry {
 fn Registry.visit_tables(edit self, edit visitor: Visitor) {
   @promises.visit(edit visitor)
   @clients.visit(edit visitor)
+  @busy.visit(edit visitor)
 }
 
 pub fn new() -> SharedState<Registry> { shared_state.new(Registry {}, Registry.visit_tables) }
@@ -184,6 +186,15 @@ pub fn Registry.leave(edit self, edit tx: Tx, client: ClientId) {
   }
 
   @clients.remove(client)
+  @busy.remove(client)
+}
+
+pub fn Registry.set_busy(edit self, client: ClientId, is_busy: Bool) {
+  if is_busy { @busy.put(client, ()) } else { @busy.remove(client) }
+}
+
+pub fn Registry.busy_clients_besides(self, client: ClientId) -> Int {
+  @busy.size() - if @busy.has(client) { 1 } else { 0 }
 }
 
 // Promises a call's groups, under a token that's never been used.

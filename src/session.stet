@@ -14,6 +14,7 @@ import ./registry { ClientId, Groups, Notice, Registry }
 import ./search { Search }
 
 const max_calls = 64
+const portion_bytes_per_visitor = 150  // The longest funnel takes about 135, and a listing less.
 
 pub type PortionSize = Int where 1 <= it <= 100_000
 
@@ -74,7 +75,9 @@ pub fn Session.answer(edit self, request: Request) -> Reply {
     client == old @client and request is :cancel(named) | :release(named) and call == named.id
   }
 
-  @carry_out(request) catch reason { :refused(reason.problem(request.id())) }
+  reply = @carry_out(request) catch reason { return :refused(reason.problem(request.id())) }
+  @report_busy()
+  reply
 }
 
 fn Session.carry_out(edit self, request: Request) -> Reply fails Reason {
@@ -108,7 +111,7 @@ fn Session.start_funnel(edit self, request: FunnelRequest) -> Reply fails Reason
   }
 
   steps = request.steps.size
-  if not @has_memory_for(steps) { fail Reason.server_full }
+  if not @has_memory_for(new_groups: steps + 1) { fail Reason.server_full }
 
   // A call's own handles are made after it has named its group, so no calls can wait in a circle.
   @start(request.id, request.group, :funnel(request.question()))
@@ -122,15 +125,33 @@ fn Session.start_funnel(edit self, request: FunnelRequest) -> Reply fails Reason
   })
 }
 
-// Unfinished funnels have yet to use their memory, so this leaves room for them too.
-fn Session.has_memory_for(self, steps: Size) -> Bool {
-  new_groups = steps + 1 + shared_state.read(Groups, state => state.unfinished_groups)
+// Returns whether there's room for a call that makes this many groups. Unfinished calls have yet to
+// use their memory, so this leaves room for them too.
+fn Session.has_memory_for(self, new_groups: Int) -> Bool {
+  groups = new_groups + shared_state.read(Groups, state => state.unfinished_groups)
+  others = shared_state.read(Groups, state => state.busy_clients_besides(@client))
+  group_size = @source.visitors / 8
 
-  // While it's built, a group may take twice its bit for each visitor, and its step counts delays.
-  config.has_memory_for_growth(new_groups * (@source.visitors / 4 + (256 << 10)))
+  // While it's built, a group may take twice its size, and its step counts delays.
+  building = groups * (2 * group_size + (256 << 10))
+
+  // A funnel's groups are copied as it finishes, which only one does at a time.
+  finishing = min(groups, protocol.max_steps + 1) * group_size
+
+  // Each busy connection holds one portion, while it's searched or until the client has read it.
+  portions = (others + 1) * min(@portion_size, @source.visitors) * portion_bytes_per_visitor
+
+  config.has_memory_for_growth(building + finishing + portions)
+}
+
+// Tells the registry whether to keep room for this connection's portion.
+fn Session.report_busy(self) {
+  is_busy = @has_unfinished_calls()
+  shared_state.change(Groups, (state, _) => state.set_busy(@client, is_busy))
 }
 
 fn Session.start_members(edit self, request: MembersRequest) -> Reply fails Reason {
+  if not @has_memory_for(new_groups: 0) { fail Reason.server_full }
   @start(request.id, request.group, :members(request.limit))
   :accepted(Accepted { id: request.id })
 }
@@ -244,6 +265,7 @@ pub fn Session.take_turn(edit self) -> List<Reply> fails search.Interrupted {
   }
 
   if @running.pop_front() is some(call) { replies.push(@advance(call)) }
+  @report_busy()
   replies
 }
 

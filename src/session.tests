@@ -51,6 +51,10 @@ fn World.find(self, client: Few, id: CallId) -> Size? {
   )
 }
 
+fn World.is_busy(self, client: Int) -> Bool {
+  @calls.any(call => call.client == client and call.stage is :unfinished)
+}
+
 fn refusal(reason: Reason, id: CallId) -> Reply { :refused(reason.problem(id)) }
 
 fn World.start(edit self, client: Few, id: CallId, question: Funnel?, pick: Pick?) {
@@ -167,8 +171,11 @@ fn World.act(edit self, client: Few, action: Action) {
   }
 
   for owner, each_session in @sessions {
-    expect each_session.has_unfinished_calls()
-      == @calls.any(call => call.client == owner and call.stage is :unfinished)
+    expect each_session.has_unfinished_calls() == @is_busy(owner)
+
+    // Room for a portion is kept for exactly the connections that have unfinished calls.
+    expect shared_state.read(Groups, state => state.busy_clients_besides(each_session.client))
+      == [0, 1, 2].count(other => other != owner and @is_busy(other))
   }
 
   // The memory that's set aside is for exactly the unfinished funnels.
