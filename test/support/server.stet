@@ -1,0 +1,46 @@
+// How the scripts start the built server, and talk to it.
+import exec
+import json
+import net
+import server/listener { Connection }
+
+pub fn with_server<E>(port: net.Port, options: [Text], memory: Int, exercise: fn() fails E) {
+  program = Env.get("PROGRAM") else panic("PROGRAM isn't set")
+  arguments: List<Text> = [
+    "STET_MEMORY={memory}",
+    copy Str(program),
+    "--listen",
+    "127.0.0.1:{port}",
+  ]
+  command = exec.any_program("env", arguments + options)
+  :started(server) = exec.start(command, exec.Start { output: :pipe, error: :inherit })
+    else panic("the server didn't start")
+  if Exec.stream(server, :output)?.next() is none { panic("the server didn't start") }
+
+  exercise()
+  if exec.stop(server, :term, 10s) is not :exited(0) { panic("the server didn't stop cleanly") }
+}
+
+pub fn with_client<E>(port: net.Port, talk: fn(edit Connection) fails E) {
+  socket = net.connect("127.0.0.1", port)
+  var connection = listener.wrap_outgoing(socket.id(), 5m)
+  talk(edit connection)
+}
+
+// Returns the next reply that isn't a partial total, which has to be of this type.
+pub fn receive(edit client: Connection, expected: Str) -> json.Doc {
+  loop {
+    line = client.read_line(1 << 20)
+    reply = json.parse(line)
+    found = reply.at("type").text()
+    if found == expected { return reply }
+    if found != "progress" { panic("expected {expected}, but got {line.utf8_lossy()}") }
+  }
+}
+
+pub fn funnel(id: Int, steps: Size) -> Text {
+  visits = List.filled(steps, `{"event":"visit_site"}`).join(",")
+  "\{\"op\":\"funnel\",\"id\":{id},\"steps\":[{visits}]}\n"
+}
+
+pub fn longest_funnel(id: Int) -> Text { funnel(id, 16) }
