@@ -202,3 +202,14 @@ test "the questions have different groups" {
   expect Set.of(groups).size == 3 and groups.all(group => not group.is_empty())
   expect groups.any(group => group.size > portion_size)
 }
+
+// Otherwise the limit on a connection's calls wouldn't limit its notices.
+test "a canceled wait leaves no notice" with Groups = registry.new() {
+  var world = World { sessions: List.filled_by(3, _ => Session(source, portion_size)) }
+  world.act(0, :ask(0, 0))
+  world.act(1, :list(0, Pick { funnels_back: 0, depth: none }))
+
+  // The funnel may end before the wait is canceled, or after.
+  for client in each([Few(0), 1], [Few(1), 0]) { world.act(client, :cancel(0)) }
+  expect not world.sessions[1].has_work()
+}
