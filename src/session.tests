@@ -55,6 +55,25 @@ fn World.is_busy(self, client: Int) -> Bool {
   @calls.any(call => call.client == client and call.stage is :unfinished)
 }
 
+// Returns the tokens of the funnels that have ended while this client's calls wait for them.
+fn World.ended_waits(self, client: Int) -> List<Token> {
+  tokens = @calls.filter_map(call => {
+    parent = @calls[try call.parent]
+    is_waiting = call.client == client
+      and call.stage is :unfinished
+      and @sessions[client].waiting.any(waiting => waiting.id == call.id)
+    if is_waiting and parent.stage is not :unfinished { parent.handle?.token } else { none }
+  })
+
+  Set.of(tokens).keys().sorted()
+}
+
+// This reads a client's notices from a copy of the registry, so they stay to be acted on.
+fn notice_tokens(client: ClientId) -> List<Token> {
+  var state = shared_state.read(Groups, state => state)
+  state.take_notices(client).map(notice => notice.token)
+}
+
 fn refusal(reason: Reason, id: CallId) -> Reply { :refused(reason.problem(id)) }
 
 fn World.start(edit self, client: Few, id: CallId, question: Funnel?, pick: Pick?) {
@@ -176,6 +195,9 @@ fn World.act(edit self, client: Few, action: Action) {
     // Room for a portion is kept for exactly the connections that have unfinished calls.
     expect shared_state.read(Groups, state => state.busy_clients_besides(each_session.client))
       == [0, 1, 2].count(other => other != owner and @is_busy(other))
+
+    // A connection has one notice for each wait that's over, and no others.
+    expect notice_tokens(each_session.client).sorted() == @ended_waits(owner)
   }
 
   // The memory that's set aside is for exactly the unfinished funnels.
