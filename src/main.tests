@@ -244,6 +244,15 @@ test "canceling a waiting call leaves its source alone" with scenarios {
   })
 }
 
+test "canceling one of two calls that wait for a funnel leaves the other waiting" with scenarios {
+  with_server(() => {
+    handle = start("ann", signup(1))
+    _ = send("bob", "{signup(1, among("{handle}.0"))}\n{signup(2, among(handle))}")
+    expect outline(send("bob", cancel(1))) == "canceled 1"
+    expect_all_dropouts(receive("bob"))
+  })
+}
+
 test "a lost connection cancels its unfinished groups" with scenarios {
   with_server(() => {
     handle = start("ann", "{signup(1)}\n{signup(2)}")

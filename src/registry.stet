@@ -337,6 +337,36 @@ pub fn Registry.look_up(edit self, client: ClientId, handle: Handle) -> Lookup {
   :pending
 }
 
+// Undoes a `look_up` that was pending, whether or not its notice has come.
+pub fn Registry.stop_waiting(edit self, client: ClientId, token: Token) {
+  // That one wait is gone, and every other keeps its place or its notice.
+  claim every waiter: ClientId {
+    every other: Token {
+      @is_waiting(waiter, other)
+        == ((old self).is_waiting(waiter, other) and not (waiter == client and other == token))
+    }
+  }
+
+  claim identical(
+    @notices_of(client),
+    (old self).notices_of(client).filter(notice => notice.token != token),
+  )
+  claim every other: ClientId {
+    other == client or identical(@notices_of(other), (old self).notices_of(other))
+  }
+
+  // No group changes.
+  claim every other: Token {
+    identical(@promises.get(other)?.dropouts, (old @promises).get(other)?.dropouts)
+  }
+
+  if edit @promises.get_to_edit(token) is some(promise) {
+    promise.waiters.retain(waiter => waiter != client)
+  }
+
+  @clients.at_to_edit(client).notices.retain(notice => notice.token != token)
+}
+
 pub fn Registry.has_notices(self, client: ClientId) -> Bool {
   not @clients.at(client).notices.is_empty()
 }

@@ -226,7 +226,18 @@ fn Session.forget(edit self, id: CallId) {
   claim Registry.withdraw called
   claim before Registry.withdraw(_, _, client, call) { client == old @client and call == id }
 
+  // The connection never stops waiting for groups that another of its calls needs.
+  claim before Registry.stop_waiting(_, client, token) {
+    client == old @client
+      and every call in old @waiting { call.id == id or call.handle.token != token }
+  }
+
+  awaited = @waiting.first_where(call => call.id == id)?.handle.token
   @waiting.retain(call => call.id != id)
+  if awaited is some(token) and not @waiting.any(call => call.handle.token == token) {
+    shared_state.change(Groups, (state, _) => state.stop_waiting(@client, token))
+  }
+
   @running.retain(call => call.id != id)
   @finished.swap_remove(id)
   shared_state.change(Groups, (state, tx) => state.withdraw(edit tx, @client, id))
