@@ -373,6 +373,9 @@ pub fn Registry.has_notices(self, client: ClientId) -> Bool {
 
 pub fn Registry.take_notices(edit self, client: ClientId) -> List<Notice> {
   claim identical(result[..], (old self).notices_of(client)) and @notices_of(client).is_empty()
+  claim every other: ClientId {
+    other == client or identical(@notices_of(other), (old self).notices_of(other))
+  }
 
   replace(edit @clients.at_to_edit(client).notices, [])
 }

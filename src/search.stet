@@ -68,6 +68,11 @@ pub fn Search.advance(edit self, portion_size: Size) fails Interrupted {
   claim @source == old @source and identical(@question, old @question)
   claim identical(@scan.group, old @scan.group)
 
+  // It goes through a whole portion, or all that's left.
+  claim if succeeds {
+    @scan.taken == old @scan.taken + portion_size or @scan.is_finished()
+  }
+
   var scan = @scan
   visitors = scan.take_portion(portion_size)
   source = @source

@@ -110,6 +110,15 @@ fn Session.start_funnel(edit self, request: FunnelRequest) -> Reply fails Reason
       and every depth, handle in by_depth { handle.token == all.token and handle.depth == depth }
   }
 
+  // Those handles are the ones that are promised, to this call of this connection.
+  claim before Registry.promise(_, client, call, _, depths) {
+    client == old @client and call == request.id and depths == request.steps.size
+  }
+
+  claim if succeeds and result is :accepted(Accepted { dropped_out: some(all), .. }) {
+    any Registry.promise(_, _, _, promised, _) returned _ { promised == all.token }
+  }
+
   steps = request.steps.size
   if not @has_memory_for(new_groups: steps + 1) { fail Reason.server_full }
 
@@ -335,6 +344,11 @@ fn Session.end_waits(edit self, notice: Notice) -> List<Reply> {
 fn Session.advance(edit self, take call: Running) -> Reply fails search.Interrupted {
   proved require every other in @waiting { other.id != call.id }
 
+  // A funnel's turn goes on with its own search, under its own id.
+  claim before Session.search_portion(_, searched_id, searched) {
+    searched_id == call.id and call.work is :searching(own) and identical(searched, own)
+  }
+
   Running { id, work } = take call
   match take work {
     :searching(progress) => @search_portion(id, progress)
@@ -342,14 +356,30 @@ fn Session.advance(edit self, take call: Running) -> Reply fails search.Interrup
   }
 }
 
+spec fn is_advanced(work: Search) -> Bool {
+  any Search.advance(advanced, _) returned _ { identical(advanced, work) }
+}
+
 fn Session.search_portion(edit self, id: CallId, take work: Search) -> Reply {
   proved require every call in @waiting { call.id != id }
+
+  // The totals, the groups and the next turn all come from this search, as this portion leaves it.
+  claim before Search.advance(given, size) { identical(given, work) and size == old @portion_size }
+  claim before Search.totals(counted) { is_advanced(counted) }
+  claim before Search.dropouts(counted) { is_advanced(counted) }
+  claim if succeeds and result is :progress(_) {
+    @running.items().last() is some(Running { id: next_id, work: :searching(next) })
+      and next_id == id
+      and is_advanced(next)
+  }
 
   // The reply has the search's totals, and says `done` just when its groups have been handed in.
   claim if succeeds {
     result is :progress(totals) | :done(totals)
       and totals.id == id
-      and any Search.totals(_) returned steps { totals.steps == steps }
+      and any Search.totals(counted) returned steps {
+        totals.steps == steps and totals.searched == counted.scan.taken
+      }
   }
 
   claim if succeeds { (result is :done(_)) == Registry.fulfill called }
