@@ -22,6 +22,22 @@ fn check_short_of_memory(port: net.Port) {
   })
 }
 
+// Connections are opened and kept until one is told that there's no room for it.
+fn check_full_listener(port: net.Port) {
+  var sockets = List<net.Conn>()
+  while sockets.size < 900 {
+    socket = net.connect("127.0.0.1", port)
+    socket.add(`{"op":"history","id":1,"visitor":0}` + "\n")
+    var client = listener.wrap_outgoing(socket.id(), 5m)
+    line = client.read_line(1 << 20)
+    if sockets.size >= 100 and line.starts_with(`{"type":"goodbye","code":"server_full"`) { return }
+    if not line.starts_with(`{"type":"history"`) { panic("it got {line.utf8_lossy()}") }
+    sockets.push(socket)
+  }
+
+  panic("the listener never filled")
+}
+
 // Reads a call's replies to their end. It has to be answered in full, or else refused at once for
 // lack of memory.
 fn is_answered(edit client: Connection) -> Bool {
@@ -126,5 +142,6 @@ fn check_accepted_calls_finish(port: net.Port) {
 fn main() {
   port = settings.port("PORT") else panic("PORT isn't set")
   with_server(port, ["--visitors", "300000"], memory: 64 << 20, () => check_short_of_memory(port))
+  with_server(port, [], memory: 16 << 20, () => check_full_listener(port))
   check_accepted_calls_finish(port)
 }

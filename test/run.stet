@@ -1,9 +1,10 @@
 // Checks the built server on real sockets, as README.md runs it and at its largest sizes.
+import exec
 import net
 import settings
 import tasks
 import server/listener { Connection }
-import ./support/server { longest_funnel, receive, with_client, with_server }
+import ./support/server { longest_funnel, receive, server_command, with_client, with_server }
 
 // This is README.md's example, with every option at its default. The second client closes its
 // sending side while its call is still waiting.
@@ -89,9 +90,15 @@ fn check_many_clients(port: net.Port) {
   if answers.any(answer => answer != answers[0]) { panic("clients got different answers") }
 }
 
+fn check_port_taken(port: net.Port) {
+  second = exec.run(server_command(port, [], memory: 64 << 20), timeout: 30s)
+  if second.status is not :exited(1) { panic("a second server on the port didn't exit with 1") }
+}
+
 fn main() {
   port = settings.port("PORT") else panic("PORT isn't set")
   with_server(port, [], memory: 256 << 20, () => check_example(port))
+  with_server(port, [], memory: 64 << 20, () => check_port_taken(port))
   with_server(port, ["--visitors", "10000000"], memory: 256 << 20, () => check_largest_funnel(port))
   with_server(port, ["--visitors", "30000"], memory: 2 << 30, () => check_many_clients(port))
 }

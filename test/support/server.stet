@@ -4,7 +4,7 @@ import json
 import net
 import server/listener { Connection }
 
-pub fn with_server<E>(port: net.Port, options: [Text], memory: Int, exercise: fn() fails E) {
+pub fn server_command(port: net.Port, options: [Text], memory: Int) -> exec.Command {
   program = Env.get("PROGRAM") else panic("PROGRAM isn't set")
   arguments: List<Text> = [
     "STET_MEMORY={memory}",
@@ -12,7 +12,11 @@ pub fn with_server<E>(port: net.Port, options: [Text], memory: Int, exercise: fn
     "--listen",
     "127.0.0.1:{port}",
   ]
-  command = exec.any_program("env", arguments + options)
+  exec.any_program("env", arguments + options)
+}
+
+pub fn with_server<E>(port: net.Port, options: [Text], memory: Int, exercise: fn() fails E) {
+  command = server_command(port, options, memory)
   :started(server) = exec.start(command, exec.Start { output: :pipe, error: :inherit })
     else panic("the server didn't start")
   if Exec.stream(server, :output)?.next() is none { panic("the server didn't start") }
