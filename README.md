@@ -55,25 +55,27 @@ Each proof is about the calls of a function that return. None says that a call i
 **Counting**
 - The attempt found for a visitor is valid: its steps are in order, in time and not disqualified, and no event satisfies two of them. No valid attempt goes further.
 - After every portion, a search has counted each member of its group so far exactly once, by that attempt, and nobody else.
-- The steps in a `progress` or `done` reply have the right events and those counts. No step has more visitors than the one before.
+- A turn takes a search through a whole portion, or all that's left. Its `progress` or `done` reply has that search's events, counts and `searched` as the portion leaves them, and that's the search that's queued for another turn. No step has more visitors than the one before.
 - A step's median delay is the rounded median, over exactly those who reached it, of the time since that attempt's previous step. Which of several equal attempts is used is only tested.
 - A search's groups hold exactly those who dropped out there. They leave the search only once it has gone through its whole group, and a call says `done` just when they've been handed in.
 
 **Asking and waiting**
 - Each connection is handed the seed, visitors, portion and pause that the server was started with. That it goes on to use them is only tested.
-- A funnel is taken on with the steps, time limit, disqualifying events and group that its parsed request has. The nth of its `stopped_before` handles names depth n.
+- A funnel is taken on with the steps, time limit, disqualifying events and group that its parsed request has. Its handles are the ones that were promised to that call, and the nth of `stopped_before` names depth n.
 - A handle gives members only once its funnel's groups have been handed in, and then gives the group at its depth.
 - When groups are handed in or canceled, or their connection is cleaned up, each open connection that's listed as waiting is left a notice. Handing in or canceling loses no earlier notice.
+- Canceling a call never ends a wait that another call needs, and ending a wait leaves every other its place or its notice. Taking a connection's notices touches nobody else's.
 - Acting on a notice ends the waits for that funnel's groups, and no others. If they're complete, each call begins its own question on the whole of its own group. If they're canceled, exactly those calls fail, and each withdraws its own groups in turn.
 
 **Ownership**
 - Connections have different ids, and a funnel's groups belong to one call of one connection. A request can withdraw only the groups of the call that it names, on its own connection. Cleaning up a connection removes its groups, and no others.
 
 ## What's only tested
-- **That the steps of a wait join up:** a connection is woken, acts on each notice and gives every call its turns, and is cleaned up when it's lost. So "none is left waiting" is tested, and not proved. src/session.tests runs three connections in generated orders against a plain list of calls, and src/main.tests runs the whole server.
+- **That the steps of a wait join up:** a connection is woken, acts on each notice and gives every call its turns, and is cleaned up when it's lost. So "none is left waiting" is tested, and not proved, and so is that a canceled wait leaves no notice behind. src/session.tests runs three connections in generated orders against a plain list of calls, and src/main.tests runs the whole server.
 - **That the handles in `accepted` lead to that call's groups.** Whole answers are compared with src/plain.tests, which tries every attempt and shares no logic with the search.
-- A reply's `searched` and `total`, listing members, which refusal a request gets, and the unpredictability of handles.
-- Reading requests and spelling replies, the limits and timeouts, shutdown, and the room that's kept in memory. test/run.stet runs the example above and the largest sizes on the built server.
+- A reply's `total`, listing members, which refusal a request gets, and the unpredictability of handles.
+- Reading requests and spelling replies, the limits and timeouts, and shutdown. test/run.stet runs the example above and the largest sizes on the built server.
+- The room that's kept in memory, which is an estimate. test/memory.stet finds the least memory that accepts each kind of call, and checks that every accepted call is then answered in full.
 - The made-up histories. The proofs hold for whatever those are.
 
 ## What's checked at run time
