@@ -1,14 +1,7 @@
 # Notes
 
 ## Open questions
-- **Does a disqualifying event erase the steps before it?** Here it doesn't. It stops the attempt from going further, so someone who creates a project, cancels and then pays counts as having created a project. It has no effect before an attempt's first step or after its last.
-- **Did someone who never took the first step drop out?** Here they didn't, since they never entered. They get a group of their own.
-- **Which attempt gives the delays, when several go equally far?** Here it's the one that gets there first. Of those that end on the same event, it's the one whose earlier steps are latest.
-- **How long does a group last?** Here, until the connection that made it releases it or ends. Nothing is saved. Only that connection's own requests keep it open, so a call that takes over an hour loses its groups as soon as it's done. The hour could count from the last reply instead.
-- **Who may ask?** Here, anyone who can reach the port, since the data is made up. There's no quota of memory, so one connection's funnels can get everyone else refused. With 256 MB, about 20 long ones do.
-- **Should a client that closes its connection while it waits be noticed at once?** Here it's taken for one that has closed only its sending side, until the server next writes to it. So calls that wait for its groups only fail after the group that it was waiting for is complete. Noticing sooner needs a heartbeat reply, or no more answers for half-closed clients.
-- **Should a slow reader hold up other people's calls?** Here it holds up those that wait for its groups, for as long as it reads a little each minute. The server could skip its `progress` replies instead.
-- **May one handle give away a funnel's other groups?** Here it does, since they share a token. Each could have its own.
+- **May `members` have `"after_drop":false` or `null`?** Those count as left out in a `funnel`. Here `members` has no such field, so it's refused whatever its value.
 
 ## Rules that must always hold
 1. A visitor counts once, by their furthest valid attempt.
@@ -19,11 +12,21 @@
 6. If that group is canceled, the call fails, and so does every call that waits on it in turn. None is left waiting.
 7. Nobody else can cancel my call, or release my groups.
 8. A call is accepted only if there's memory to answer it in full.
+9. Every dropout has exactly one reason. In every total, even a partial one, a step's `lost` adds up to the visitors of the step before, less its own.
+10. A group narrowed to a reason holds exactly the visitors who were counted under it.
+11. With `after_drop`, no event at or before a member's last step ever satisfies a step or disqualifies an attempt.
 
 ## Other rules
 - A time limit includes its last second, and events in the same second count in the order that the history lists them.
 - An event that's in `unless` doesn't disqualify an attempt that uses it as a step.
-- The first step has no median delay, and nor does a step that nobody reached. Of two middle delays, the median is the shorter.
+- A disqualifying event stops an attempt from going further, and doesn't erase the steps before it. So someone who creates a project, cancels and then pays counts as having created a project. It has no effect before an attempt's first step, unless that step lists it under `after_drop`, or after the funnel's last.
+- Someone who never took the first step didn't drop out, and has no reason. They're in a group of their own.
+- Of attempts that go equally far, the one that gets there first gives the delays, the last step and the reason. Of those that end on the same event, it's the one whose earlier steps are latest.
+- An event only gives the reason `disqualified` if it's within both the funnel's time limit and the next step's. A later one may still give `skipped`.
+- With `after_drop`, a member's last step is the one in the funnel that made the group, however that funnel was asked. A first step never has `lost`.
+- A `reason` or `after_drop` that's out of place is a `bad_request`, even if the group is unknown or the id is in use.
+- The first step has no median delay without `after_drop`, and nor does a step that nobody reached. Of two middle delays, the median is the shorter.
+- A group lasts until the connection that made it releases it or ends. Nothing is saved.
 - Releasing a finished group doesn't affect calls that were already accepted.
 - A connection's running calls take turns, a portion each. Requests that have arrived go first, but at most 100 lines are read between turns. Under `--pause`, its next request is read when the pause ends.
 - A client that reads slowly holds up its own calls. After a minute without reading what's sent, it's dropped.
@@ -31,3 +34,10 @@
 - A connection with no unfinished call is closed an hour after its last request. One that stops partway through a request gets a minute.
 - Blank lines are ignored, and unknown fields are refused. A `group`, `within_seconds` or `limit` of `null` counts as left out. A line that doesn't begin with `{` is refused, and ends the connection.
 - A funnel or a listing is refused with `server_full` unless there's memory for it and for all unfinished calls. A connection with such calls needs room for a portion, which is 3 MB by default, so a smaller `--portion` lets more of them in.
+
+## Limits
+- Anyone who can reach the port may ask, since the data is made up. There's no quota of memory, so one connection's funnels can get everyone else refused. With 256 MB, about 20 long ones do.
+- Only a connection's own requests keep it open, so a call that takes over an hour loses its groups as soon as it's done.
+- A client that closes its connection while it waits is taken for one that has closed only its sending side, until the server next writes to it. So calls that wait for its groups only fail after the group that it was waiting for is complete.
+- A slow reader holds up other people's calls that wait for its groups, for as long as it reads a little each minute.
+- One handle gives away its funnel's other groups, since they share a token.
