@@ -34,6 +34,16 @@ spec fn Funnel.may_follow(self, events: [Event], step: Int, from: Int, to: Int) 
     }
 }
 
+// Says that by the event at `position`, time has run out for the attempt's next step.
+pub spec fn Funnel.is_overdue(self, events: [Event], attempt: [Size], position: Int) -> Bool {
+  0 < attempt.size < @steps.size
+    and events.get(attempt[0]) is some(first)
+    and events.get(attempt[attempt.size - 1]) is some(last)
+    and events.get(position) is some(now)
+    and (exceeds(now.at - first.at, @within_seconds)
+      or exceeds(now.at - last.at, @steps[attempt.size].within_seconds))
+}
+
 spec fn exceeds(elapsed: Int, limit: Seconds?) -> Bool { limit is some(most) and elapsed > most }
 
 // Returns a valid attempt that no other goes further than, which is empty if the visitor never
@@ -125,11 +135,19 @@ fn Funnel.attempt_ending_at(
 fn Funnel.can_extend(self, events: [Event], attempt: [Size], position: Size) -> Bool {
   step = @steps[attempt.size]
   previous = attempt[attempt.size - 1]
-  is_within(@within_seconds, events[attempt[0]], events[position])
-    and is_within(step.within_seconds, events[previous], events[position])
-    and not events[previous + 1..position].any(
-      event => @unless.has(event.kind) or step.unless.has(event.kind)
-    )
+  @is_in_time(events, attempt, events[position])
+    and not events[previous + 1..position].any(event => @disqualifies(step, event))
+}
+
+// Returns whether the attempt's next step would be in time if it came with this event.
+pub fn Funnel.is_in_time(self, events: [Event], attempt: [Size], event: Event) -> Bool {
+  is_within(@within_seconds, events[attempt[0]], event)
+    and is_within(@steps[attempt.size].within_seconds, events[attempt[attempt.size - 1]], event)
+}
+
+// Returns whether this event ends an attempt that has begun, and has yet to take `next`.
+pub fn Funnel.disqualifies(self, next: Step, event: Event) -> Bool {
+  @unless.has(event.kind) or next.unless.has(event.kind)
 }
 
 fn is_within(limit: Seconds?, from: Event, to: Event) -> Bool {

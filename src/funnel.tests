@@ -1,4 +1,5 @@
 import ./plain
+import ./reasons { DropReason, reason_for }
 
 const create = Step { event: :create_project }
 const invite = Step { event: :invite_teammate }
@@ -86,6 +87,51 @@ test "of equal attempts, the first to arrive wins, with its steps as late as the
   expect Funnel { steps: [create, invite] }.on("c0 c5 i9 c20 i21") == [1, 2]
 }
 
+fn Funnel.why(self, words: Str) -> DropReason? {
+  reason_for(self, history_of(words).events, @on(words))
+}
+
+const limited = Funnel { steps: [create, invite, pay], within_seconds: 10, unless: [:cancel_trial] }
+
+test "only a dropout has a reason" {
+  expect limited.why(each("", "i0 x1 p2", "c0 i1 p2 x3 p20")) is none
+  expect limited.why(each("c0", "c0 c1", "x0 i0 p0 c0")) == :stalled
+}
+
+test "the first event that fits gives the reason" {
+  expect limited.why("c0 i11 p12") == :late
+  expect limited.why("c0 x1 p2 i3") == :disqualified
+  expect limited.why("c0 p1 x2 i11") == :skipped
+  expect limited.why("c0 p1 i2") == :stalled
+}
+
+test "an event disqualifies only while the next step would be in time" {
+  expect limited.why("c0 i6 x10") == :disqualified
+  expect limited.why("c0 i6 x11") == :stalled
+  expect limited.why("c0 i6 x11 p12") == :late
+
+  per_step = Funnel {
+    steps: [create, invite, Step { ..pay, within_seconds: 2, unless: [:cancel_trial] }],
+  }
+
+  expect per_step.why("c0 i6 x8") == :disqualified
+  expect per_step.why("c0 i6 x9") == :stalled
+  expect per_step.why("c0 x1") == :stalled
+}
+
+test "an event that fits several reasons gives the first listed" {
+  funnel = Funnel { ..limited, unless: [:invite_teammate, :pay] }
+  expect funnel.why("c0 p10") == :disqualified
+  expect funnel.why("c0 p11") == :skipped
+  expect funnel.why("c0 i11") == :late
+  expect Funnel { ..limited, steps: [create, pay, pay] }.why("c0 p11") == :late
+}
+
+test "the reason is that of the attempt that gives the delays" {
+  expect limited.why("c0 i1 c20 i21 x22") == :stalled
+  expect limited.why("c0 c5 i9 x15") == :disqualified
+}
+
 // Few kinds and short times, so that steps, limits and disqualifying events often meet.
 type Kind = Int where 0 <= it <= 2
 type Short = Int where 0 <= it <= 4
@@ -114,5 +160,8 @@ test "the search agrees with trying every attempt" (
   var history = History()
   for (kind, gap) in drawn { history.add(EventKind.all[kind], gap) }
 
-  expect plain.best_attempt(funnel, history.events) == funnel.furthest_attempt(history)
+  attempt = funnel.furthest_attempt(history)
+  expect plain.best_attempt(funnel, history.events) == attempt
+  expect plain.reason_of(funnel, history.events, attempt)
+    == reason_for(funnel, history.events, attempt)
 }

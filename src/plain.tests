@@ -3,6 +3,7 @@
 import ./dataset { Dataset }
 import ./events { Event, Seconds }
 import ./funnel { Attempt, Funnel }
+import ./reasons { DropReason }
 import ./search { StepTotal }
 
 // Lists every valid attempt that begins with `taken`.
@@ -30,6 +31,26 @@ pub fn best_attempt(funnel: Funnel, events: [Event]) -> Attempt {
   attempts_from(funnel, events, [])
       .max_by(attempt => (attempt.size, -(attempt.last() else 0), attempt.reversed()))
     else panic("the empty attempt is always valid")
+}
+
+// Finds the first event of each reason, and takes the earliest. A tie goes to the first listed.
+pub fn reason_of(funnel: Funnel, events: [Event], attempt: Attempt) -> DropReason? {
+  last = try attempt.last()
+  next = try funnel.steps.get(attempt.size)
+  var deadlines = List<Int>()
+  if funnel.within_seconds is some(most) { deadlines.push(events[attempt[0]].at + most) }
+  if next.within_seconds is some(most) { deadlines.push(events[last].at + most) }
+
+  rest = events[last + 1..]
+  barred = funnel.unless + next.unless
+  beyond = funnel.steps[attempt.size + 1..].map(step => step.event)
+  late = rest.find_where(event => event.kind == next.event)
+  disqualified =
+    rest.find_where(event => barred.has(event.kind) and deadlines.all(end => event.at <= end))
+  skipped = rest.find_where(event => beyond.has(event.kind))
+
+  earliest = [late, disqualified, skipped].filter_map(found => found).min() else return :stalled
+  if late == earliest { :late } else if disqualified == earliest { :disqualified } else { :skipped }
 }
 
 fn times_of(source: Dataset, funnel: Funnel, visitor: Size) -> List<Seconds> {

@@ -1,0 +1,64 @@
+// Why a visitor dropped out of a funnel.
+import json { Json }
+import ./events { Event }
+import ./funnel { Funnel }
+
+pub type DropReason = late | disqualified | skipped | stalled
+pub DropReason is Json
+
+// Returns why an attempt went no further, or none if it never began or has every step.
+pub fn reason_for(funnel: Funnel, events: [Event], attempt: [Size]) -> DropReason? {
+  claim (result is not none) == (0 < attempt.size < funnel.steps.size)
+  claim if result is some(reason) { is_reason(funnel, events, attempt, reason) }
+
+  if attempt.is_empty() or attempt.size >= funnel.steps.size { return none }
+  next = funnel.steps[attempt.size]
+  beyond = funnel.steps[attempt.size + 1..]
+  for position in attempt[attempt.size - 1] + 1..events.size {
+    invariant every earlier in attempt[attempt.size - 1] + 1..position {
+      reason_at(funnel, events, attempt, earlier) is none
+    }
+
+    event = events[position]
+    if event.kind == next.event { return :late }
+    if funnel.disqualifies(next, event) and funnel.is_in_time(events, attempt, event) {
+      return :disqualified
+    }
+
+    if beyond.any(step => step.event == event.kind) { return :skipped }
+  }
+
+  :stalled
+}
+
+// The first event after the last step that gives a reason decides. If none does, they stalled.
+pub spec fn is_reason(
+  funnel: Funnel,
+  events: [Event],
+  attempt: [Size],
+  reason: DropReason,
+) -> Bool {
+  last_step = attempt.last() else return false
+  decisive = range_list(last_step + 1, events.size)
+    .first_where(position => reason_at(funnel, events, attempt, position) is not none)
+  if decisive is some(position) {
+    reason_at(funnel, events, attempt, position) == reason
+  } else {
+    reason == :stalled
+  }
+}
+
+spec fn reason_at(funnel: Funnel, events: [Event], attempt: [Size], position: Int) -> DropReason? {
+  next = try funnel.steps.get(attempt.size)
+  kind = try events.get(position)?.kind
+  if kind == next.event {
+    :late
+  } else if (funnel.unless.has(kind) or next.unless.has(kind))
+      and not funnel.is_overdue(events, attempt, position) {
+    :disqualified
+  } else if any step in attempt.size + 1..funnel.steps.size { funnel.steps[step].event == kind } {
+    :skipped
+  } else {
+    none
+  }
+}
