@@ -9,14 +9,20 @@ import ./protocol { Accepted, HistoryReply, Problem, Reply, Totals }
 const sample = Dataset { seed: 1, visitors: 300 }
 
 // By default, a search of everyone takes three portions, a second apart.
-fn with_server(portion: Str = "100", pause: Str = "1s", seed: Int = 1, scenario: fn()) {
+fn with_server(
+  portion: Str = "100",
+  pause: Str = "1s",
+  seed: Int = 1,
+  visitors: Int = 300,
+  scenario: fn(),
+) {
   scenarios.run(
     main,
     settings: [
       "--listen",
       "127.0.0.1:8090",
       "--visitors",
-      "300",
+      "{visitors}",
       "--portion",
       portion,
       "--pause",
@@ -539,5 +545,38 @@ test "a finished funnel's groups go when its connection does" with scenarios {
     close("ann")
     wait(1s)
     expect ask("bob", members(1, handle)) == "refused 1 unknown_group"
+  })
+}
+
+// The tests below have the owner's own figures, for this server and these funnels.
+fn with_owners_server(scenario: fn()) { with_server(portion: "2000", visitors: 6000, scenario) }
+
+const funnel_a =
+  `"within_seconds":604800,"unless":["cancel_trial"],"steps":[{"event":"start_trial"},`
+    + `{"event":"create_project"},{"event":"invite_teammate"},{"event":"pay"}]`
+
+fn funnel_request(id: Int, fields: Str) -> Text { "\{\"op\":\"funnel\",\"id\":{id},{fields}}" }
+
+// Sends text, and returns all that comes of it.
+fn call(connection: Str, text: Str) -> List<Reply> { send(connection, text) + receive(connection) }
+
+// Gives each step's `lost` as late/disqualified/skipped/stalled, or "-" if it has none.
+fn losses_of(totals: Totals) -> Text {
+  totals.steps
+    .map(step => {
+      lost = step.lost else return Text("-")
+      "{lost.late}/{lost.disqualified}/{lost.skipped}/{lost.stalled}"
+    })
+    .join(" ")
+}
+
+test "partial and final totals say why each step lost its visitors" with scenarios {
+  with_owners_server(() => {
+    [_, :progress(first), _, :done(last)] =
+      call("ann", funnel_request(1, funnel_a)) else panic("wrong replies")
+    expect counts_of(first) == [1191, 744, 382, 148]
+    expect losses_of(first) == "- 44/75/15/313 49/46/28/239 49/13/0/172"
+    expect counts_of(last) == [3598, 2214, 1112, 424]
+    expect losses_of(last) == "- 164/231/36/953 131/144/96/731 150/53/0/485"
   })
 }

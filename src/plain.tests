@@ -3,7 +3,7 @@
 import ./dataset { Dataset }
 import ./events { Event, Seconds }
 import ./funnel { Attempt, Funnel }
-import ./reasons { DropReason }
+import ./reasons { DropReason, Lost }
 import ./search { StepTotal }
 
 // Lists every valid attempt that begins with `taken`.
@@ -53,9 +53,24 @@ pub fn reason_of(funnel: Funnel, events: [Event], attempt: Attempt) -> DropReaso
   if late == earliest { :late } else if disqualified == earliest { :disqualified } else { :skipped }
 }
 
-fn times_of(source: Dataset, funnel: Funnel, visitor: Size) -> List<Seconds> {
-  history = source.history(visitor)
-  best_attempt(funnel, history.events).map(position => history.events[position].at)
+data Outcome { times: List<Seconds>, reason: DropReason? }
+
+fn outcome_of(source: Dataset, funnel: Funnel, visitor: Size) -> Outcome {
+  events = source.history(visitor).events
+  attempt = best_attempt(funnel, events)
+  Outcome {
+    times: attempt.map(position => events[position].at),
+    reason: reason_of(funnel, events, attempt),
+  }
+}
+
+fn count_reasons(outcomes: [Outcome]) -> Lost {
+  Lost {
+    late: outcomes.count(outcome => outcome.reason == :late),
+    disqualified: outcomes.count(outcome => outcome.reason == :disqualified),
+    skipped: outcomes.count(outcome => outcome.reason == :skipped),
+    stalled: outcomes.count(outcome => outcome.reason == :stalled),
+  }
 }
 
 // Returns the middle delay, or the shorter of two, with all but its first three digits zeroed.
@@ -70,9 +85,10 @@ pub fn everyone(source: Dataset) -> List<Size> {
 }
 
 pub fn totals(source: Dataset, funnel: Funnel, visitors: [Size]) -> List<StepTotal> {
-  attempts = visitors.map(visitor => times_of(source, funnel, visitor))
+  outcomes = visitors.map(visitor => outcome_of(source, funnel, visitor))
   List.filled_by(funnel.steps.size, step => {
-    reached = attempts.filter(times => times.size > step)
+    reached = outcomes.map(outcome => outcome.times).filter(times => times.size > step)
+    stopped = outcomes.filter(outcome => outcome.times.size == step)
     StepTotal {
       event: funnel.steps[step].event,
       visitors: reached.size,
@@ -81,6 +97,7 @@ pub fn totals(source: Dataset, funnel: Funnel, visitors: [Size]) -> List<StepTot
       } else {
         none
       },
+      lost: if step > 0 { count_reasons(stopped) } else { none },
     }
   })
 }
@@ -88,7 +105,7 @@ pub fn totals(source: Dataset, funnel: Funnel, visitors: [Size]) -> List<StepTot
 // Returns those who took exactly `depth` steps, or with no depth, the first step but not the last.
 pub fn dropouts(source: Dataset, funnel: Funnel, visitors: [Size], depth: Size?) -> List<Size> {
   visitors.filter(visitor => {
-    taken = times_of(source, funnel, visitor).size
+    taken = outcome_of(source, funnel, visitor).times.size
     if depth is some(wanted) { taken == wanted } else { 0 < taken < funnel.steps.size }
   })
 }

@@ -1,3 +1,5 @@
+import ./reasons { Lost }
+
 fn funnel_with(fields: Str) -> Request { parse_request("\{\"op\":\"funnel\",\"id\":7,{fields}}") }
 
 test "every part of a funnel is read" {
@@ -37,13 +39,15 @@ test "a funnel has at most 16 steps" {
 // Other tests read replies with the types that write them, so they wouldn't notice a new spelling.
 test "replies are spelled as README.md says" {
   handle = Handle { token: "9f" }
+  lost = Lost { late: 1, disqualified: 2, skipped: 0, stalled: 0 }
   steps = [
-    StepTotal { event: :start_trial, visitors: 5, median_delay_seconds: none },
-    StepTotal { event: :pay, visitors: 2, median_delay_seconds: 60 },
+    StepTotal { event: :start_trial, visitors: 5, median_delay_seconds: none, lost: none },
+    StepTotal { event: :pay, visitors: 2, median_delay_seconds: 60, lost },
   ]
   totals = Totals { id: 1, searched: 8, total: 9, steps }
   totals_fields = `"id":1,"searched":8,"total":9,"steps":[{"event":"start_trial","visitors":5},`
-    + `{"event":"pay","visitors":2,"median_delay_seconds":60}]`
+    + `{"event":"pay","visitors":2,"median_delay_seconds":60,`
+    + `"lost":{"late":1,"disqualified":2,"skipped":0,"stalled":0}}]`
   problem = Problem { id: 1, code: :group_canceled, message: "why" }
   problem_fields = `"id":1,"code":"group_canceled","message":"why"`
 

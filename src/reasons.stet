@@ -62,3 +62,32 @@ spec fn reason_at(funnel: Funnel, events: [Event], attempt: [Size], position: In
     none
   }
 }
+
+// How many dropped out for each reason.
+pub data Lost { late: Int, disqualified: Int, skipped: Int, stalled: Int }
+
+pub const nobody = Lost { late: 0, disqualified: 0, skipped: 0, stalled: 0 }
+
+pub fn Lost.add(edit self, reason: DropReason) {
+  claim every other: DropReason {
+    @count(other) == (old self).count(other) + if other == reason { 1 } else { 0 }
+  }
+
+  match reason {
+    :late => @late += 1
+    :disqualified => @disqualified += 1
+    :skipped => @skipped += 1
+    :stalled => @stalled += 1
+  }
+}
+
+pub spec fn Lost.count(self, reason: DropReason) -> Int {
+  match reason {
+    :late => @late
+    :disqualified => @disqualified
+    :skipped => @skipped
+    :stalled => @stalled
+  }
+}
+
+pub spec fn Lost.total(self) -> Int { @late + @disqualified + @skipped + @stalled }

@@ -6,6 +6,7 @@ import ./delays { Delays, is_median }
 import ./events { EventKind, History, Seconds }
 import ./funnel { Funnel }
 import ./groups { Group, Scan }
+import ./reasons { DropReason, Lost, reason_for }
 import ./tally { Dropouts, Tally }
 
 pub type Search {
@@ -27,13 +28,14 @@ pub type Search {
       == (@scan.group.has(visitor) and visitor < @scan.next)
   }
   claim every entry in @tally.counted {
-    entry.depth == step_times(@question, @source.history(entry.visitor)).size
+    entry.depth == follow(@question, @source.history(entry.visitor)).times.size
+      and entry.reason == follow(@question, @source.history(entry.visitor)).reason
   }
 
   // A step's delays are those of exactly the counted visitors who reached it.
   claim @times.size == @tally.counted.size and @delays.size == @question.steps.size
   claim every at, entry in @tally.counted {
-    @times[at] == step_times(@question, @source.history(entry.visitor))
+    @times[at] == follow(@question, @source.history(entry.visitor)).times
   }
   claim every step, seen in @delays { seen.added == delays_before(step, @times) }
 
@@ -78,18 +80,18 @@ pub fn Search.advance(edit self, portion_size: Size) fails Interrupted {
   source = @source
   question = @question
   found = cores.compute(
-    () => Frozen.of(visitors.map(visitor => step_times(question, source.history(visitor))))
+    () => Frozen.of(visitors.map(visitor => follow(question, source.history(visitor))))
   ) else fail Interrupted {}
 
   prove every at in 0..visitors.size { visitors.has(visitors[at]) }
   prove every visitor in visitors { @scan.next <= visitor < scan.next }
-  for at, times in found.value {
+  for at, journey in found.value {
     invariant at == visitors.size or @tally.next_visitor <= visitors[at]
     invariant @tally.reached.size == @question.steps.size and @tally.next_visitor <= scan.next
     invariant @tally.counted.size == @scan.taken + at
     invariant @times.size == @tally.counted.size and @delays.size == @question.steps.size
     invariant every index, entry in @tally.counted {
-      @times[index] == step_times(@question, @source.history(entry.visitor))
+      @times[index] == follow(@question, @source.history(entry.visitor)).times
     }
 
     invariant every step, seen in @delays { seen.added == delays_before(step, @times) }
@@ -98,8 +100,9 @@ pub fn Search.advance(edit self, portion_size: Size) fails Interrupted {
         == ((@scan.group.has(visitor) and visitor < @scan.next) or visitors[..at].has(visitor))
     }
 
-    prove times == step_times(@question, @source.history(visitors[at]))
-    @tally.add(visitors[at], times.size)
+    prove journey == follow(@question, @source.history(visitors[at]))
+    times = journey.times
+    @tally.add(visitors[at], times.size, journey.reason)
     add_delays(edit @delays, times)
     prove every step in 0..@delays.size {
       delays_before(step, @times + [times])
@@ -124,17 +127,25 @@ fn add_delays(edit by_step: [Delays], times: [Seconds]) {
   for step in 1..times.size { by_step[step].add(times[step] - times[step - 1]) }
 }
 
-// Returns when each step of the furthest attempt was taken.
-fn step_times(question: Funnel, history: History) -> List<Seconds> {
-  claim result.size == question.furthest_attempt(history).size
+// When each step of a visitor's furthest attempt was taken, and why they dropped out, if they did.
+data Journey { times: List<Seconds>, reason: DropReason? }
+
+fn follow(question: Funnel, history: History) -> Journey {
+  claim result.times.size == question.furthest_attempt(history).size
   claim every step, position in question.furthest_attempt(history) {
-    result[step] == history.events[position].at
+    result.times[step] == history.events[position].at
   }
 
-  question.furthest_attempt(history).map(position => history.events[position].at)
+  claim result.reason == reason_for(question, history.events, question.furthest_attempt(history))
+
+  attempt = question.furthest_attempt(history)
+  Journey {
+    times: attempt.map(position => history.events[position].at),
+    reason: reason_for(question, history.events, attempt),
+  }
 }
 
-pub data StepTotal { event: EventKind, visitors: Int, median_delay_seconds: Seconds? }
+pub data StepTotal { event: EventKind, visitors: Int, median_delay_seconds: Seconds?, lost: Lost? }
 pub StepTotal is Json
 
 pub fn Search.totals(self) -> List<StepTotal> {
@@ -152,10 +163,22 @@ pub fn Search.totals(self) -> List<StepTotal> {
   claim every step in 1..result.size { result[step].visitors <= result[step - 1].visitors }
   claim every total in result { 0 <= total.visitors <= @scan.taken }
 
+  // Each step after the first has its dropouts by reason, and they add up to all that it lost.
+  claim every step, total in result { (total.lost is none) == (step == 0) }
+  claim every step in 1..result.size {
+    result[step].lost is some(lost)
+      and lost.total() == result[step - 1].visitors - result[step].visitors
+      and every reason: DropReason {
+        lost.count(reason)
+          == @tally.counted.count(entry => entry.depth == step and entry.reason == reason)
+      }
+  }
+
   List.filled_by(@question.steps.size, step => StepTotal {
     event: @question.steps[step].event,
     visitors: @tally.reached[step],
     median_delay_seconds: @delays[step].median(),
+    lost: if step > 0 { @tally.lost[step] } else { none },
   })
 }
 

@@ -1,13 +1,16 @@
 // A funnel's running totals, and who dropped out where.
 import bitset { BitSet }
 import ./groups { Group }
+import ./reasons { DropReason, Lost }
 
-// A visitor's depth is how many steps their furthest attempt has.
-pub data Counted { visitor: Size, depth: Size }
+// A visitor's depth is how many steps their furthest attempt has. Only a dropout has a reason.
+pub data Counted { visitor: Size, depth: Size, reason: DropReason? }
 
 pub type Tally {
   // For each step, how many visitors reached it.
   pub readonly reached: List<Int>,
+  // For each step, how many reached the one before but not this one. The first step's stays empty.
+  pub readonly lost: List<Lost>,
   // For each step, who took all the steps before it, but not this one.
   pub readonly stopped_before: List<BitSet>,
   // Who took the first step, but not the last.
@@ -16,7 +19,7 @@ pub type Tally {
   pub readonly next_visitor: Int = 0,
   pub readonly counted: ProofOnly<List<Counted>> = proof_only([]),
 }
-  claim @stopped_before.size == @reached.size
+  claim @stopped_before.size == @reached.size and @lost.size == @reached.size
 
   // A visitor counts once.
   claim every entry in @counted { entry.visitor < @next_visitor }
@@ -25,6 +28,19 @@ pub type Tally {
 
   // No step has more visitors than the one before.
   claim every step in 1..@reached.size { @reached[step] <= @reached[step - 1] }
+
+  // Every dropout is counted under exactly one reason.
+  claim every entry in @counted {
+    (entry.reason is not none) == (0 < entry.depth < @reached.size)
+  }
+  claim every step, lost in @lost {
+    every reason: DropReason {
+      lost.count(reason) == @counted.count(entry => entry.depth == step and entry.reason == reason)
+    }
+  }
+  claim every step in 1..@reached.size {
+    @lost[step].total() == @reached[step - 1] - @reached[step]
+  }
 
   // A group holds exactly those who dropped out there.
   claim every step, members in @stopped_before {
@@ -43,24 +59,27 @@ pub fn Tally.new(steps: Size) -> Tally {
 
   Tally {
     reached: List.filled(steps, 0),
+    lost: List.filled(steps, reasons.nobody),
     stopped_before: List.filled(steps, BitSet()),
     dropped_out: BitSet(),
   }
 }
 
-pub fn Tally.add(edit self, visitor: Size, depth: Size) {
+pub fn Tally.add(edit self, visitor: Size, depth: Size, reason: DropReason?) {
   require visitor >= @next_visitor and depth <= @reached.size
-  claim @counted == old @counted + [Counted { visitor, depth }]
+  require (reason is not none) == (0 < depth < @reached.size)
+  claim @counted == old @counted + [Counted { visitor, depth, reason }]
   claim @next_visitor == visitor + 1 and @reached.size == old @reached.size
 
   for step in 0..depth { @reached[step] += 1 }
-  if depth < @reached.size {
-    @stopped_before[depth].add(visitor)
-    if depth > 0 { @dropped_out.add(visitor) }
+  if depth < @reached.size { @stopped_before[depth].add(visitor) }
+  if reason is some(why) {
+    @dropped_out.add(visitor)
+    @lost[depth].add(why)
   }
 
   @next_visitor = visitor + 1
-  @counted = proof_only(@counted + [Counted { visitor, depth }])
+  @counted = proof_only(@counted + [Counted { visitor, depth, reason }])
 }
 
 // The groups that one funnel makes.

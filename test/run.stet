@@ -33,15 +33,19 @@ fn check_example(port: net.Port) {
       edit owner,
       `{"type":"done","id":1,"searched":1000000,"total":1000000,"steps":[`
         + `{"event":"start_trial","visitors":599634},`
-        + `{"event":"create_project","visitors":368817,"median_delay_seconds":1990},`
-        + `{"event":"invite_teammate","visitors":187117,"median_delay_seconds":32500},`
-        + `{"event":"pay","visitors":72462,"median_delay_seconds":198000}]}`,
+        + `{"event":"create_project","visitors":368817,"median_delay_seconds":1990,`
+        + `"lost":{"late":24838,"disqualified":40452,"skipped":4880,"stalled":160647}},`
+        + `{"event":"invite_teammate","visitors":187117,"median_delay_seconds":32500,`
+        + `"lost":{"late":21306,"disqualified":22478,"skipped":18132,"stalled":119784}},`
+        + `{"event":"pay","visitors":72462,"median_delay_seconds":198000,`
+        + `"lost":{"late":24896,"disqualified":9096,"skipped":0,"stalled":80663}}]}`,
     )
     expect_done(
       edit other,
       `{"type":"done","id":2,"searched":527172,"total":527172,"steps":[`
         + `{"event":"hit_error","visitors":136809},`
-        + `{"event":"contact_support","visitors":4700,"median_delay_seconds":1950}]}`,
+        + `{"event":"contact_support","visitors":4700,"median_delay_seconds":1950,`
+        + `"lost":{"late":27265,"disqualified":0,"skipped":0,"stalled":104844}}]}`,
     )
   })
 }
