@@ -2,7 +2,11 @@
 import bitset { BitSet }
 
 // A full membership. It never changes, and its copies share their memory.
-pub type Group { members: Frozen<BitSet>, pub readonly size: Size }
+pub type Group {
+  members: Frozen<BitSet>,
+  narrowed_to: Frozen<BitSet>? = none,  // Only those who are in both sets count.
+  pub readonly size: Size,
+}
 
 pub fn Group.new(take members: BitSet) -> Group {
   size = members.count()
@@ -15,7 +19,39 @@ pub fn Group.everyone(visitors: Size) -> Group {
   Group(BitSet().complement(visitors))
 }
 
-pub fn Group.has(self, visitor: Int) -> Bool { @members.value.has(visitor) }
+// Returns those who are in both groups. It shares their memory, so a call needs no room for it.
+pub fn Group.narrow(self, other: Group) -> Group {
+  require @narrowed_to is none and other.narrowed_to is none
+  claim every visitor: Size {
+    result.has(visitor) == (@has(visitor) and other.has(visitor))
+  }
+
+  size = @members.value.count_shared(other.members.value)
+  Group { members: @members, narrowed_to: other.members, size }
+}
+
+pub fn Group.has(self, visitor: Int) -> Bool {
+  @members.value.has(visitor) and (@narrowed_to?.value.has(visitor) else true)
+}
+
+// Returns the first member whose number is at least `from`.
+fn Group.first_from(self, from: Int) -> Size? {
+  claim if result is some(member) { member >= from and @has(member) }
+  claim every visitor: Size {
+    if visitor >= from and @has(visitor) { result is some(member) and member <= visitor }
+  }
+
+  var candidate = try @members.value.first_from(from)
+  allowed = @narrowed_to else return candidate
+  while not allowed.value.has(candidate) {
+    invariant candidate >= from and @members.value.has(candidate)
+    invariant every visitor: Size { not (from <= visitor < candidate and @has(visitor)) }
+
+    candidate = try @members.value.first_from(try allowed.value.first_from(candidate))
+  }
+
+  candidate
+}
 
 // A pass through a group. It has given out `taken` members, which are those below `next`.
 pub type Scan { pub readonly group: Group, pub readonly next: Int = 0, pub readonly taken: Int = 0 }
@@ -36,7 +72,7 @@ pub fn Scan.take_portion(edit self, size: Size) -> List<Size> {
 
   var portion = List<Size>()
   while portion.size < size {
-    member = @group.members.value.first_from(@next) else break
+    member = @group.first_from(@next) else break
     portion.push(member)
     @next = member + 1
   }
@@ -48,5 +84,5 @@ pub fn Scan.take_portion(edit self, size: Size) -> List<Size> {
 pub fn Scan.is_finished(self) -> Bool {
   claim result == every visitor: Size { visitor < @next or not @group.has(visitor) }
 
-  @group.members.value.first_from(@next) is none
+  @group.first_from(@next) is none
 }

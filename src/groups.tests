@@ -13,3 +13,15 @@ test "everyone is each number below the count" {
   var scan = Scan(Group.everyone(count))
   expect scan.take_portion(100) == List.filled_by(count, visitor => Size(visitor))
 }
+
+test "a narrowed group has exactly those who are in both" (first: List<u8>, second: List<u8>) {
+  narrowed = Group(BitSet.of(first.map(member => Size(member))))
+    .narrow(Group(BitSet.of(second.map(member => Size(member)))))
+  both = List
+    .filled_by(256, visitor => Size(visitor))
+    .filter(visitor => first.has(u8(visitor)) and second.has(u8(visitor)))
+
+  var scan = Scan(narrowed)
+  expect scan.take_portion(both.size) == both and scan.is_finished()
+  expect narrowed.size == both.size
+}

@@ -103,9 +103,18 @@ pub fn totals(source: Dataset, funnel: Funnel, visitors: [Size]) -> List<StepTot
 }
 
 // Returns those who took exactly `depth` steps, or with no depth, the first step but not the last.
-pub fn dropouts(source: Dataset, funnel: Funnel, visitors: [Size], depth: Size?) -> List<Size> {
+// With a reason, it's only those who have it.
+pub fn dropouts(
+  source: Dataset,
+  funnel: Funnel,
+  visitors: [Size],
+  depth: Size?,
+  reason: DropReason? = none,
+) -> List<Size> {
   visitors.filter(visitor => {
-    taken = outcome_of(source, funnel, visitor).times.size
+    outcome = outcome_of(source, funnel, visitor)
+    if reason is not none and outcome.reason != reason { return false }
+    taken = outcome.times.size
     if depth is some(wanted) { taken == wanted } else { 0 < taken < funnel.steps.size }
   })
 }

@@ -30,6 +30,7 @@ pub type Registry {
   busy: Table<ClientId, ()> = Table(),  // These clients have unfinished calls.
   clients_so_far: Int = 0,
   pub readonly unfinished_groups: Int = 0,  // A funnel has one for each step, and one overall.
+  pub readonly unfinished_funnels: Int = 0,
 }
   claim every client: ClientId { not @clients.has(client) or Int(client) <= @clients_so_far }
 
@@ -205,6 +206,7 @@ pub fn Registry.promise(edit self, client: ClientId, call: CallId, token: Token,
   @clients.at_to_edit(client).tokens[call] = token
   @promises.put(token, Promise { steps })
   @unfinished_groups += steps + 1
+  @unfinished_funnels += 1
 }
 
 pub fn Registry.fulfill(
@@ -242,6 +244,7 @@ pub fn Registry.fulfill(
   edit promise = @promises.at_to_edit(token)
   promise.dropouts = dropouts
   @unfinished_groups -= promise.steps + 1
+  @unfinished_funnels -= 1
   waiters = replace(edit promise.waiters, [])
   @tell(edit tx, waiters, Notice { token, outcome: :complete(dropouts) })
 }
@@ -280,7 +283,11 @@ pub fn Registry.withdraw(edit self, edit tx: Tx, client: ClientId, call: CallId)
 
   token = @clients.at_to_edit(client).tokens.swap_remove(call) else return
   promise = copy @promises.at(token)
-  if promise.dropouts is none { @unfinished_groups -= promise.steps + 1 }
+  if promise.dropouts is none {
+    @unfinished_groups -= promise.steps + 1
+    @unfinished_funnels -= 1
+  }
+
   @promises.remove(token)
   @tell(edit tx, promise.waiters, Notice { token, outcome: :canceled })
 }

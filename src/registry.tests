@@ -7,6 +7,7 @@ fn sample_dropouts() -> Dropouts {
   Dropouts {
     dropped_out: Group(BitSet.of([4])),
     stopped_before: [Group(BitSet.of([1, 2])), Group(BitSet.of([4]))],
+    by_reason: [BitSet.of([4]), BitSet(), BitSet(), BitSet()].map(members => Group(copy members)),
   }
 }
 
@@ -16,9 +17,11 @@ fn with_bob_waiting(settle: fn(edit Registry, edit Tx, ClientId, ClientId)) {
   (ann, bob) = (state.join(), state.join())
   state.promise(ann, call, handle.token, 2)
   expect state.look_up(bob, handle) is :pending
-  expect not state.has_notices(bob) and state.unfinished_groups == 3
+  expect not state.has_notices(bob)
+    and state.unfinished_groups == 3
+    and state.unfinished_funnels == 1
   settle(edit state, edit tx, ann, bob)
-  expect state.unfinished_groups == 0
+  expect state.unfinished_groups == 0 and state.unfinished_funnels == 0
 }
 
 test "a finished funnel's handles give its groups" {

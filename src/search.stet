@@ -186,6 +186,11 @@ fn Search.depth_of(self, visitor: Size) -> Size {
   @question.furthest_attempt(@source.history(visitor)).size
 }
 
+fn Search.reason_of(self, visitor: Size) -> DropReason? {
+  history = @source.history(visitor)
+  reason_for(@question, history.events, @question.furthest_attempt(history))
+}
+
 // This is the only way to a search's groups, so nobody sees part of one.
 pub fn Search.dropouts(self) -> Dropouts {
   proved require @scan.is_finished()
@@ -201,6 +206,14 @@ pub fn Search.dropouts(self) -> Dropouts {
   claim every visitor: Size {
     result.dropped_out.has(visitor)
       == (@scan.group.has(visitor) and 0 < @depth_of(visitor) < @question.steps.size)
+  }
+
+  claim result.by_reason.size == DropReason.all.size
+  claim every reason: DropReason {
+    every visitor: Size {
+      result.by_reason[Int(reason)].has(visitor)
+        == (@scan.group.has(visitor) and @reason_of(visitor) == reason)
+    }
   }
 
   @tally.dropouts()

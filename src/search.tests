@@ -66,6 +66,8 @@ test "any search of any group agrees with the plain answer" (
   expect members_of(groups.dropped_out) == plain.dropouts(source, question, visitors, none)
   expect groups.stopped_before.map(members_of)
     == List.filled_by(later.size + 1, depth => plain.dropouts(source, question, visitors, depth))
+  expect groups.by_reason.map(members_of)
+    == DropReason.all.map(reason => plain.dropouts(source, question, visitors, none, reason))
 }
 
 fn members_of(group: Group) -> List<Size> {

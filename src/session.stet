@@ -10,6 +10,7 @@ import ./protocol {
   Accepted, CallId, CallRef, FunnelRequest, HistoryReply, HistoryRequest, Members, MembersRequest,
   Reason, Reply, Request, Totals,
 }
+import ./reasons { DropReason }
 import ./registry { ClientId, Groups, Notice, Registry }
 import ./search { Search }
 
@@ -120,7 +121,7 @@ fn Session.start_funnel(edit self, request: FunnelRequest) -> Reply fails Reason
   }
 
   steps = request.steps.size
-  if not @has_memory_for(new_groups: steps + 1) { fail Reason.server_full }
+  if not @has_memory_for(new_funnels: 1, new_groups: steps + 1) { fail Reason.server_full }
 
   // A call's own handles are made after it has named its group, so no calls can wait in a circle.
   @start(request.id, request.group, :funnel(request.question()))
@@ -134,9 +135,10 @@ fn Session.start_funnel(edit self, request: FunnelRequest) -> Reply fails Reason
   })
 }
 
-// Returns whether there's room for a call that makes this many groups. Unfinished calls have yet to
-// use their memory, so this leaves room for them too.
-fn Session.has_memory_for(self, new_groups: Int) -> Bool {
+// Returns whether there's room for a call that makes this many funnels and groups. Unfinished calls
+// have yet to use their memory, so this leaves room for them too.
+fn Session.has_memory_for(self, new_funnels: Int, new_groups: Int) -> Bool {
+  funnels = new_funnels + shared_state.read(Groups, state => state.unfinished_funnels)
   groups = new_groups + shared_state.read(Groups, state => state.unfinished_groups)
   others = shared_state.read(Groups, state => state.busy_clients_besides(@client))
   group_size = @source.visitors / 8
@@ -144,13 +146,16 @@ fn Session.has_memory_for(self, new_groups: Int) -> Bool {
   // While it's built, a group may take twice its size, and its step counts delays.
   building = groups * (2 * group_size + (256 << 10))
 
+  // Each funnel also builds a group for each reason, which is copied with the others.
+  by_reason = DropReason.all.size * group_size * (2 * funnels + min(funnels, 1))
+
   // A funnel's groups are copied as it finishes, which only one does at a time.
   finishing = min(groups, protocol.max_steps + 1) * group_size
 
   // Each busy connection holds one portion, while it's searched or until the client has read it.
   portions = (others + 1) * min(@portion_size, @source.visitors) * portion_bytes_per_visitor
 
-  config.has_memory_for_growth(building + finishing + portions)
+  config.has_memory_for_growth(building + by_reason + finishing + portions)
 }
 
 // Tells the registry whether to keep room for this connection's portion.
@@ -160,7 +165,7 @@ fn Session.report_busy(self) {
 }
 
 fn Session.start_members(edit self, request: MembersRequest) -> Reply fails Reason {
-  if not @has_memory_for(new_groups: 0) { fail Reason.server_full }
+  if not @has_memory_for(new_funnels: 0, new_groups: 0) { fail Reason.server_full }
   @start(request.id, request.group, :members(request.limit))
   :accepted(Accepted { id: request.id })
 }

@@ -201,8 +201,9 @@ fn World.act(edit self, client: Few, action: Action) {
   }
 
   // The memory that's set aside is for exactly the unfinished funnels.
-  expect shared_state.read(Groups, state => state.unfinished_groups)
-    == 3 * @calls.count(call => call.question is not none and call.stage is :unfinished)
+  funnels = @calls.count(call => call.question is not none and call.stage is :unfinished)
+  expect shared_state.read(Groups, state => state.unfinished_groups) == 3 * funnels
+  expect shared_state.read(Groups, state => state.unfinished_funnels) == funnels
 }
 
 test "sessions agree with a plain list of calls, and leave none waiting" (

@@ -15,11 +15,14 @@ pub type Tally {
   pub readonly stopped_before: List<BitSet>,
   // Who took the first step, but not the last.
   pub readonly dropped_out: BitSet,
+  // For each reason, who dropped out for it at any step.
+  pub readonly by_reason: List<BitSet>,
   // Visitors are added in rising order, and this is the lowest number that's still allowed.
   pub readonly next_visitor: Int = 0,
   pub readonly counted: ProofOnly<List<Counted>> = proof_only([]),
 }
   claim @stopped_before.size == @reached.size and @lost.size == @reached.size
+  claim @by_reason.size == DropReason.all.size
 
   // A visitor counts once.
   claim every entry in @counted { entry.visitor < @next_visitor }
@@ -53,6 +56,12 @@ pub type Tally {
     @dropped_out.has(visitor)
       == @counted.any(entry => entry.visitor == visitor and 0 < entry.depth < @reached.size)
   }
+  claim every reason: DropReason {
+    every visitor: Size {
+      @by_reason[Int(reason)].has(visitor)
+        == @counted.any(entry => entry.visitor == visitor and entry.reason == reason)
+    }
+  }
 
 pub fn Tally.new(steps: Size) -> Tally {
   claim result.reached.size == steps and result.counted.is_empty()
@@ -62,6 +71,7 @@ pub fn Tally.new(steps: Size) -> Tally {
     lost: List.filled(steps, reasons.nobody),
     stopped_before: List.filled(steps, BitSet()),
     dropped_out: BitSet(),
+    by_reason: List.filled(DropReason.all.size, BitSet()),
   }
 }
 
@@ -75,6 +85,7 @@ pub fn Tally.add(edit self, visitor: Size, depth: Size, reason: DropReason?) {
   if depth < @reached.size { @stopped_before[depth].add(visitor) }
   if reason is some(why) {
     @dropped_out.add(visitor)
+    @by_reason[Int(why)].add(visitor)
     @lost[depth].add(why)
   }
 
@@ -83,7 +94,7 @@ pub fn Tally.add(edit self, visitor: Size, depth: Size, reason: DropReason?) {
 }
 
 // The groups that one funnel makes.
-pub data Dropouts { dropped_out: Group, stopped_before: List<Group> }
+pub data Dropouts { dropped_out: Group, stopped_before: List<Group>, by_reason: List<Group> }
 
 pub fn Tally.dropouts(self) -> Dropouts {
   claim result.stopped_before.size == @stopped_before.size
@@ -92,9 +103,14 @@ pub fn Tally.dropouts(self) -> Dropouts {
   }
 
   claim every visitor: Size { result.dropped_out.has(visitor) == @dropped_out.has(visitor) }
+  claim result.by_reason.size == @by_reason.size
+  claim every reason, members in result.by_reason {
+    every visitor: Size { members.has(visitor) == @by_reason[reason].has(visitor) }
+  }
 
   Dropouts {
     dropped_out: Group(copy @dropped_out),
     stopped_before: @stopped_before.map(members => Group(copy members)),
+    by_reason: @by_reason.map(members => Group(copy members)),
   }
 }

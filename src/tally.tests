@@ -22,6 +22,7 @@ test "each visitor is counted as far as they got, and grouped by where they stop
   expect tally.reached == [4, 2, 1]
   expect dropouts.stopped_before.map(members_of) == [[0, 5], [1, 4], [3]]
   expect members_of(dropouts.dropped_out) == [1, 3, 4]
+  expect dropouts.by_reason.map(members_of) == [[1, 3], [], [4], []]
 }
 
 test "each dropout is counted under their reason, at the step that they didn't reach" {
