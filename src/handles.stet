@@ -1,6 +1,7 @@
 // The names that clients have for groups.
 import codec
 import ./groups { Group }
+import ./reasons { DropReason }
 import ./tally { Dropouts }
 
 // Names one funnel's groups. Whoever has it may use them, so it mustn't be guessable.
@@ -40,6 +41,22 @@ pub fn Handle.pick(self, dropouts: Dropouts) -> Group {
   claim if @depth is some(depth) { identical(result, dropouts.stopped_before[depth]) }
 
   if @depth is some(depth) { dropouts.stopped_before[depth] } else { dropouts.dropped_out }
+}
+
+// Who a call is about: a handle's group, or just those in it who dropped out for one reason.
+pub data Selection { handle: Handle, reason: DropReason? = none }
+
+pub fn Selection.pick(self, dropouts: Dropouts) -> Group {
+  claim if @reason is none { identical(result, @handle.pick(dropouts)) }
+  claim if @reason is some(reason) {
+    every visitor: Size {
+      result.has(visitor)
+        == (@handle.pick(dropouts).has(visitor) and dropouts.by_reason[Int(reason)].has(visitor))
+    }
+  }
+
+  group = @handle.pick(dropouts)
+  if @reason is some(reason) { group.narrow(dropouts.by_reason[Int(reason)]) } else { group }
 }
 
 test "a handle reads back" (depth: Size?) {

@@ -5,6 +5,7 @@ import server/scenarios { checkpoint, close, send_sigterm, wait, write_bytes, wr
 import ./funnel { Funnel, Step }
 import ./plain
 import ./protocol { Accepted, HistoryReply, Problem, Reply, Totals }
+import ./reasons { DropReason }
 
 const sample = Dataset { seed: 1, visitors: 300 }
 
@@ -578,5 +579,44 @@ test "partial and final totals say why each step lost its visitors" with scenari
     expect losses_of(first) == "- 44/75/15/313 49/46/28/239 49/13/0/172"
     expect counts_of(last) == [3598, 2214, 1112, 424]
     expect losses_of(last) == "- 164/231/36/953 131/144/96/731 150/53/0/485"
+  })
+}
+
+// Runs funnel A to its end.
+fn finish_a() -> Handles { handles_in(call("ann", funnel_request(1, funnel_a))) }
+
+fn because(reason: Str) -> Text { ",\"reason\":\"{reason}\"" }
+
+// Returns a group's total, and its first five members.
+fn first_five(handle: Str, more: Str) -> (Int, List<Size>) {
+  [:accepted(_), :members(listing)] =
+    call("bob", members(1, handle, more + `,"limit":5`)) else panic("wrong replies")
+  (listing.total, listing.visitors)
+}
+
+test "a reason narrows a listing to those who were counted under it" with scenarios {
+  with_owners_server(() => {
+    a = finish_a()
+    expect first_five(a.dropped_out, because("late")) == (445, [5, 8, 15, 23, 27])
+    expect first_five(a.dropped_out, because("disqualified")) == (428, [40, 55, 87, 124, 126])
+    expect first_five(a.dropped_out, because("skipped")) == (132, [19, 28, 38, 58, 145])
+    expect first_five(a.dropped_out, because("stalled")) == (2169, [2, 3, 6, 9, 10])
+    expect first_five(a.stopped_before[2], because("late")) == (131, [35, 37, 44, 111, 196])
+    expect first_five(a.stopped_before[3], because("skipped")) == (0, [])
+
+    // This visitor canceled only after the week was over.
+    expect call("bob", members(1, a.dropped_out, because("stalled")))
+      .any(reply => reply is :members(listing) and listing.visitors.has(339))
+  })
+}
+
+test "a reason narrows a funnel's group, even if it's asked early" with scenarios {
+  with_server(() => {
+    reason = each(DropReason.all)
+    handle = start("ann", trial(1))
+    expect outline(send("bob", signup(2, among(handle) + because(reason.name)))) == "accepted 2"
+    narrowed = plain.dropouts(sample, trial_funnel, plain.everyone(sample), none, reason)
+    expect not narrowed.is_empty()
+    expect_answer(receive("bob"), 2, signup_funnel, narrowed)
   })
 }

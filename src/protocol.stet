@@ -2,7 +2,8 @@
 import json { Json }
 import ./events { Event, EventKind, Seconds }
 import ./funnel { Funnel, Step }
-import ./handles { Handle }
+import ./handles { Handle, Selection }
+import ./reasons { DropReason }
 import ./search { StepTotal }
 
 pub const max_steps = 16
@@ -39,6 +40,7 @@ pub type Steps = List<Step>
 pub data FunnelRequest {
   id: CallId,
   group: Handle? = none,  // Without one, the question is about everyone.
+  reason: DropReason? = none,
   steps: Steps,
   within_seconds: Seconds? = none,
   unless: List<EventKind> = [],
@@ -48,7 +50,17 @@ pub fn FunnelRequest.question(self) -> Funnel {
   Funnel { steps: @steps, within_seconds: @within_seconds, unless: @unless }
 }
 
-pub data MembersRequest { id: CallId, group: Handle, limit: Size? = none }
+pub fn FunnelRequest.about(self) -> Selection? { Selection { handle: try @group, reason: @reason } }
+
+pub data MembersRequest {
+  id: CallId,
+  group: Handle,
+  reason: DropReason? = none,
+  limit: Size? = none,
+}
+
+pub fn MembersRequest.about(self) -> Selection { Selection { handle: @group, reason: @reason } }
+
 pub data HistoryRequest { id: CallId, visitor: Size }
 
 pub type Reply =
@@ -92,10 +104,32 @@ pub fn Reason.problem(self, id: CallId?) -> Problem {
 
 // Unknown fields are refused, since ignoring a misspelled time limit would give a wrong count.
 pub fn parse_request(line: [u8]) -> Request fails Problem {
-  json.decode_strict<Request>(line) catch e {
+  request = json.decode_strict<Request>(line) catch e {
     id = json.try_decode<CallRef>(line.utf8_lossy())?.id
     fail Problem { id, code: :bad_request, message: e.public_message() }
   }
+
+  if request.misplaced_field() is some(message) {
+    fail Problem { id: request.id(), code: :bad_request, message }
+  }
+
+  request
 }
+
+// Describes a field that makes no sense beside the others, if there is one.
+fn Request.misplaced_field(self) -> Text? {
+  match self {
+    :funnel(FunnelRequest { reason: some(_), group, .. }) if not names_dropouts(group) =>
+      needs_dropouts("reason")
+    :members(MembersRequest { reason: some(_), group, .. }) if not names_dropouts(group) =>
+      needs_dropouts("reason")
+    else => none
+  }
+}
+
+// Those who never entered a funnel have no reason.
+fn names_dropouts(group: Handle?) -> Bool { group is some(handle) and handle.depth != 0 }
+
+fn needs_dropouts(field: Str) -> Text { "\"{field}\": needs a group other than stopped_before[0]" }
 
 pub fn Reply.line(self) -> Text { json.encode(self) + "\n" }

@@ -25,8 +25,26 @@ test "a funnel that makes no sense is refused" {
     `"steps":[{"event":"pay","unless":["hit_error"]}]`,
     `"steps":[{"event":"pay"}],"within_seconds":-1`,
     `"steps":[{"event":"pay"}],"withn_seconds":1`,
+    `"steps":[{"event":"pay"}],"group":"9f","reason":"bored"`,
+    `"steps":[{"event":"pay"}],"reason":"late"`,
+    `"steps":[{"event":"pay"}],"group":null,"reason":"late"`,
+    `"steps":[{"event":"pay"}],"group":"9f.0","reason":"late"`,
   )
   expect funnel_with(fields) fails Problem { id: some(7), code: :bad_request, .. }
+}
+
+fn members_with(fields: Str) -> Request { parse_request("\{\"op\":\"members\",\"id\":7,{fields}}") }
+
+test "a listing that makes no sense is refused" {
+  fields =
+    each(`"group":"9f","reason":"bored"`, `"reason":"late"`, `"group":"9f.0","reason":"late"`)
+  expect members_with(fields) fails Problem { id: some(7), code: :bad_request, .. }
+}
+
+test "a null reason counts as left out" {
+  steps = `"steps":[{"event":"pay"}]`
+  expect funnel_with(steps + `,"reason":null`) == funnel_with(steps)
+  expect members_with(`"group":"9f.0","reason":null`) == members_with(`"group":"9f.0"`)
 }
 
 test "a funnel has at most 16 steps" {

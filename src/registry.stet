@@ -5,7 +5,6 @@
 // themselves, so it doesn't matter if their owner releases them before it's read.
 import shared_state { SharedState, Table, Tx, Visitor }
 import tasks
-import ./groups { Group }
 import ./handles { Handle, Token }
 import ./protocol { CallId }
 import ./tally { Dropouts }
@@ -307,19 +306,20 @@ fn Registry.tell(edit self, edit tx: Tx, waiters: [ClientId], notice: Notice) {
   }
 }
 
-pub type Lookup = ready(Group) | pending | unknown
+pub type Lookup = ready(Dropouts) | pending | unknown
 
-// Finds a handle's group. After `:pending`, the client will get a notice about its token.
+// Finds the groups of a handle's funnel. After `:pending`, the client will get a notice about its
+// token.
 pub fn Registry.look_up(edit self, client: ClientId, handle: Handle) -> Lookup {
   // Members are given only once the funnel has finished.
   claim (result is :ready(_))
     == (old @promises.get(handle.token) is some(found)
       and handle.fits(found.steps)
       and found.dropouts is not none)
-  claim if result is :ready(group) {
+  claim if result is :ready(given) {
     old @promises.get(handle.token) is some(found)
       and found.dropouts is some(made)
-      and identical(group, handle.pick(made))
+      and identical(given, made)
   }
 
   claim (result is :unknown)
@@ -337,7 +337,7 @@ pub fn Registry.look_up(edit self, client: ClientId, handle: Handle) -> Lookup {
 
   edit promise = @promises.get_to_edit(handle.token) else return :unknown
   if not handle.fits(promise.steps) { return :unknown }
-  if promise.dropouts is some(dropouts) { return :ready(handle.pick(dropouts)) }
+  if promise.dropouts is some(dropouts) { return :ready(dropouts) }
 
   promise.waiters.retain(waiter => @clients.has(waiter))
   promise.waiters.push_unique(client)

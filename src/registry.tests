@@ -1,4 +1,5 @@
 import bitset { BitSet }
+import ./groups { Group }
 
 const call = 1
 const handle = Handle { token: "t" }
@@ -28,9 +29,9 @@ test "a finished funnel's handles give its groups" {
   with_bob_waiting((state, tx, ann, bob) => {
     expect state.look_up(bob, Handle { ..handle, depth: 2 }) is :unknown
     state.fulfill(edit tx, ann, call, sample_dropouts())
-    expect state.look_up(bob, handle) is :ready(group) and group.has(4)
-    expect state.look_up(bob, Handle { ..handle, depth: 0 }) is :ready(outside)
-      and outside.size == 2
+    expect state.look_up(bob, handle) is :ready(found) and handle.pick(found).has(4)
+    outside = Handle { ..handle, depth: 0 }
+    expect state.look_up(bob, outside) is :ready(same) and outside.pick(same).size == 2
     expect state.look_up(bob, Handle { token: "guess" }) is :unknown
   })
 }

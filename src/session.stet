@@ -5,7 +5,7 @@ import server/config
 import ./dataset { Dataset }
 import ./funnel { Funnel }
 import ./groups { Group, Scan }
-import ./handles { Handle, Token }
+import ./handles { Handle, Selection, Token }
 import ./protocol {
   Accepted, CallId, CallRef, FunnelRequest, HistoryReply, HistoryRequest, Members, MembersRequest,
   Reason, Reply, Request, Totals,
@@ -22,7 +22,7 @@ pub type PortionSize = Int where 1 <= it <= 100_000
 type Question = funnel(Funnel) | members(limit: Size?)
 type Work = searching(Search) | listing(scan: Scan, wanted: Size)
 
-data Waiting { id: CallId, handle: Handle, question: Question }
+data Waiting { id: CallId, about: Selection, question: Question }
 data Running { id: CallId, work: Work }
 
 // However the connection ends, its groups are withdrawn, so nobody is left waiting for them.
@@ -47,7 +47,7 @@ spec fn has_distinct_ids(calls: [Waiting]) -> Bool {
 }
 
 spec fn Session.waiting_for(self, token: Token) -> [Waiting] {
-  @waiting.filter(call => call.handle.token == token)
+  @waiting.filter(call => call.about.handle.token == token)
 }
 
 // Says that this call is about to put this question to the whole of this group.
@@ -95,7 +95,8 @@ fn Session.start_funnel(edit self, request: FunnelRequest) -> Reply fails Reason
   // The question that's taken on is the one that was asked.
   claim before Session.start(_, id, about, question) {
     id == request.id
-      and about == request.group
+      and about?.handle == request.group
+      and (about is none or about?.reason == request.reason)
       and question is :funnel(asked)
       and asked.steps == request.steps
       and asked.within_seconds == request.within_seconds
@@ -124,7 +125,7 @@ fn Session.start_funnel(edit self, request: FunnelRequest) -> Reply fails Reason
   if not @has_memory_for(new_funnels: 1, new_groups: steps + 1) { fail Reason.server_full }
 
   // A call's own handles are made after it has named its group, so no calls can wait in a circle.
-  @start(request.id, request.group, :funnel(request.question()))
+  @start(request.id, request.about(), :funnel(request.question()))
 
   token = handles.new_token()
   shared_state.change(Groups, (state, _) => state.promise(@client, request.id, token, steps))
@@ -165,18 +166,22 @@ fn Session.report_busy(self) {
 }
 
 fn Session.start_members(edit self, request: MembersRequest) -> Reply fails Reason {
+  claim before Session.start(_, _, about, _) {
+    about is some(chosen) and chosen.handle == request.group and chosen.reason == request.reason
+  }
+
   if not @has_memory_for(new_funnels: 0, new_groups: 0) { fail Reason.server_full }
-  @start(request.id, request.group, :members(request.limit))
+  @start(request.id, request.about(), :members(request.limit))
   :accepted(Accepted { id: request.id })
 }
 
 // Takes on a call about a group, or about everyone.
-fn Session.start(edit self, id: CallId, about: Handle?, question: Question) fails Reason {
-  // It begins at once only on everyone, or on a group that the registry gave for its handle.
+fn Session.start(edit self, id: CallId, about: Selection?, question: Question) fails Reason {
+  // It begins at once only on everyone, or on its pick of the groups that the registry gave.
   claim before Session.run(_, _, _, group) {
-    if about is some(handle) {
+    if about is some(chosen) {
       any Registry.look_up(_, _, asked) returned :ready(found) {
-        asked == handle and identical(found, group)
+        asked == chosen.handle and identical(chosen.pick(found), group)
       }
     } else {
       every visitor: Size { group.has(visitor) == (visitor < old @source.visitors) }
@@ -186,17 +191,17 @@ fn Session.start(edit self, id: CallId, about: Handle?, question: Question) fail
   claim before Session.run(_, run_id, asked, _) { run_id == id and identical(asked, question) }
   claim if succeeds {
     Session.run called
-      or (about is some(handle)
-        and identical(@waiting, old @waiting + [Waiting { id, handle, question }]))
+      or (about is some(chosen)
+        and identical(@waiting, old @waiting + [Waiting { id, about: chosen, question }]))
   }
 
   @check_unused(id)
   if @waiting.size + @running.size + @finished.size >= max_calls { fail Reason.too_many_calls }
 
-  handle = about else return @run(id, question, Group.everyone(@source.visitors))
-  match shared_state.change(Groups, (state, _) => state.look_up(@client, handle)) {
-    :ready(group) => @run(id, question, group)
-    :pending => @waiting.push(Waiting { id, handle, question })
+  selection = about else return @run(id, question, Group.everyone(@source.visitors))
+  match shared_state.change(Groups, (state, _) => state.look_up(@client, selection.handle)) {
+    :ready(dropouts) => @run(id, question, selection.pick(dropouts))
+    :pending => @waiting.push(Waiting { id, about: selection, question })
     :unknown => fail Reason.unknown_group
   }
 }
@@ -243,12 +248,12 @@ fn Session.forget(edit self, id: CallId) {
   // The connection never stops waiting for groups that another of its calls needs.
   claim before Registry.stop_waiting(_, client, token) {
     client == old @client
-      and every call in old @waiting { call.id == id or call.handle.token != token }
+      and every call in old @waiting { call.id == id or call.about.handle.token != token }
   }
 
-  awaited = @waiting.first_where(call => call.id == id)?.handle.token
+  awaited = @waiting.first_where(call => call.id == id)?.about.handle.token
   @waiting.retain(call => call.id != id)
-  if awaited is some(token) and not @waiting.any(call => call.handle.token == token) {
+  if awaited is some(token) and not @waiting.any(call => call.about.handle.token == token) {
     shared_state.change(Groups, (state, _) => state.stop_waiting(@client, token))
   }
 
@@ -296,14 +301,14 @@ pub fn Session.take_turn(edit self) -> List<Reply> fails search.Interrupted {
 
 fn Session.end_waits(edit self, notice: Notice) -> List<Reply> {
   // The calls that wait for other groups go on waiting.
-  claim identical(@waiting, (old @waiting).filter(call => call.handle.token != notice.token))
+  claim identical(@waiting, (old @waiting).filter(call => call.about.handle.token != notice.token))
 
   // Those that wait for these groups each begin on their own, and none fails.
   claim if notice.outcome is :complete(dropouts) {
     result.is_empty()
       and @running.size == old @running.size + (old self).waiting_for(notice.token).size
       and every at, call in (old self).waiting_for(notice.token) {
-        @running[old @running.size + at].begins(call.id, call.question, call.handle.pick(dropouts))
+        @running[old @running.size + at].begins(call.id, call.question, call.about.pick(dropouts))
       }
   }
 
@@ -321,14 +326,14 @@ fn Session.end_waits(edit self, notice: Notice) -> List<Reply> {
     every call in (old self).waiting_for(notice.token) { Session.forget(_, call.id) called }
   }
 
-  ended = @waiting.filter(call => call.handle.token == notice.token)
-  @waiting.retain(call => call.handle.token != notice.token)
+  ended = @waiting.filter(call => call.about.handle.token == notice.token)
+  @waiting.retain(call => call.about.handle.token != notice.token)
   match notice.outcome {
     :complete(dropouts) => {
       for at, call in ended {
         invariant @running.size == old @running.size + at
 
-        @run(call.id, call.question, call.handle.pick(dropouts))
+        @run(call.id, call.question, call.about.pick(dropouts))
       }
 
       []

@@ -17,7 +17,7 @@ const questions: List<Funnel> = [
 type Few = Int where 0 <= it <= 2
 
 // One of the handles of a recent funnel, where a depth of 2 is one that it doesn't have.
-data Pick { funnels_back: Few, depth: Few? }
+data Pick { funnels_back: Few, depth: Few?, reason: DropReason? = none }
 
 type Action =
   | ask(id: Few, question: Few)
@@ -79,7 +79,8 @@ fn refusal(reason: Reason, id: CallId) -> Reply { :refused(reason.problem(id)) }
 fn World.start(edit self, client: Few, id: CallId, question: Funnel?, pick: Pick?) {
   var call = Call { client, id, question, handle: none, parent: none, visitors: [] }
   var group: Handle? = none, is_known = true
-  if pick is some(Pick { funnels_back, depth }) {
+  reason = pick?.reason
+  if pick is some(Pick { funnels_back, depth, .. }) {
     funnels =
       List.filled_by(@calls.size, at => Size(at)).filter(at => @calls[at].handle is not none)
     if funnels.is_empty() { return }
@@ -89,15 +90,15 @@ fn World.start(edit self, client: Few, id: CallId, question: Funnel?, pick: Pick
     group = Handle { ..handle, depth }
     is_known = parent.stage is :unfinished | :answered and depth != 2
     call.parent = at
-    call.visitors = plain.dropouts(source, asked, parent.visitors, depth)
+    call.visitors = plain.dropouts(source, asked, parent.visitors, depth, reason)
   } else {
     call.visitors = plain.everyone(source)
   }
 
   request: Request = if question is some(Funnel { steps, within_seconds, unless }) {
-    :funnel(FunnelRequest { id, group, steps, within_seconds, unless })
+    :funnel(FunnelRequest { id, group, reason, steps, within_seconds, unless })
   } else {
-    :members(MembersRequest { id, group: group else panic("a listing has a group") })
+    :members(MembersRequest { id, group: group else panic("a listing has a group"), reason })
   }
 
   reply = @sessions[client].answer(request)
