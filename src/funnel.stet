@@ -2,7 +2,8 @@
 import json { Json }
 import ./events { Event, EventKind, History, Seconds }
 
-// The time limit and the disqualifying events apply between the previous step and this one.
+// The time limit and the disqualifying events apply between the previous step and this one. For a
+// first step, that's the earlier funnel's step that the search begins after.
 pub data Step { event: EventKind, within_seconds: Seconds? = none, unless: List<EventKind> = [] }
 pub Step is Json
 
@@ -12,9 +13,11 @@ pub data Funnel { steps: List<Step>, within_seconds: Seconds? = none, unless: Li
 // The positions in a history of the events that satisfy a funnel's first few steps.
 pub type Attempt = List<Size>
 
-// Defines a valid attempt. Its positions only rise, so one event never satisfies two steps.
-pub spec fn Funnel.is_valid(self, events: [Event], attempt: [Size]) -> Bool {
+// Defines a valid attempt. Its positions only rise, so one event never satisfies two steps. With
+// `after`, it has to begin after the event at that position.
+pub spec fn Funnel.is_valid(self, events: [Event], after: Size?, attempt: [Size]) -> Bool {
   attempt.size <= @steps.size
+    and (attempt.is_empty() or @may_begin(events, after, attempt[0]))
     and every step in 0..attempt.size {
       attempt[0] <= attempt[step] < events.size
         and events[attempt[step]].kind == @steps[step].event
@@ -23,6 +26,15 @@ pub spec fn Funnel.is_valid(self, events: [Event], attempt: [Size]) -> Bool {
     and every step in 1..attempt.size {
       @may_follow(events, step, attempt[step - 1], attempt[step])
     }
+}
+
+// The funnel's own time limit and disqualifying events don't apply yet.
+spec fn Funnel.may_begin(self, events: [Event], after: Size?, to: Int) -> Bool {
+  from = after else return true
+  @steps.size > 0
+    and from < to < events.size
+    and not exceeds(events[to].at - events[from].at, @steps[0].within_seconds)
+    and every between in from + 1..to { not @steps[0].unless.has(events[between].kind) }
 }
 
 spec fn Funnel.may_follow(self, events: [Event], step: Int, from: Int, to: Int) -> Bool {
@@ -51,29 +63,31 @@ spec fn exceeds(elapsed: Int, limit: Seconds?) -> Bool { limit is some(most) and
 //
 // One pass is enough, because of the attempts that have reached a step, the most recent one also
 // started last. So it has the most time left and the fewest events against it.
-pub fn Funnel.furthest_attempt(self, history: History) -> Attempt {
-  claim @is_valid(history.events, result)
+pub fn Funnel.furthest_attempt(self, history: History, after: Size? = none) -> Attempt {
+  claim @is_valid(history.events, after, result)
   claim every other: Attempt {
-    if @is_valid(history.events, other) { other.size <= result.size }
+    if @is_valid(history.events, after, other) { other.size <= result.size }
   }
 
   // For each step that's been reached so far, this has the most recent attempt to reach it.
   var latest = List<Attempt>()
   var furthest: Attempt = []
   for position in 0..history.events.size {
-    invariant @is_valid(history.events, furthest) and furthest.size == latest.size
+    invariant @is_valid(history.events, after, furthest) and furthest.size == latest.size
 
     // This is why one attempt for each step is enough.
-    invariant every step in 0..@steps.size { @is_latest(history.events, latest, step, position) }
+    invariant every step in 0..@steps.size {
+      @is_latest(history.events, after, latest, step, position)
+    }
 
     // Later steps go first, so that each builds on an attempt from before this event.
     for step in reverse 0..@steps.size {
-      invariant every left in 0..step { @is_latest(history.events, latest, left, position) }
+      invariant every left in 0..step { @is_latest(history.events, after, latest, left, position) }
       invariant every done in step..@steps.size {
-        @is_latest(history.events, latest, done, position + 1)
+        @is_latest(history.events, after, latest, done, position + 1)
       }
 
-      attempt = @attempt_ending_at(history, latest, step, position) else continue
+      attempt = @attempt_ending_at(history, after, latest, step, position) else continue
       if step == latest.size {
         furthest = attempt
         latest.push(attempt)
@@ -88,14 +102,21 @@ pub fn Funnel.furthest_attempt(self, history: History) -> Attempt {
 
 // Says that `latest[step]` is a valid attempt that reaches `step` before position `end`, and that
 // no other such attempt starts later or reaches the step later. It's missing only if there's none.
-spec fn Funnel.is_latest(self, events: [Event], latest: [Attempt], step: Int, end: Int) -> Bool {
+spec fn Funnel.is_latest(
+  self,
+  events: [Event],
+  after: Size?,
+  latest: [Attempt],
+  step: Int,
+  end: Int,
+) -> Bool {
   step >= 0
     and (step >= latest.size
       or (latest[step].size == step + 1
         and latest[step][step] < end
-        and @is_valid(events, latest[step])))
+        and @is_valid(events, after, latest[step])))
     and every other: Attempt {
-      if @is_valid(events, other) and step < other.size and other[step] < end {
+      if @is_valid(events, after, other) and step < other.size and other[step] < end {
         step < latest.size and other[0] <= latest[step][0] and other[step] <= latest[step][step]
       }
     }
@@ -105,29 +126,43 @@ spec fn Funnel.is_latest(self, events: [Event], latest: [Attempt], step: Int, en
 fn Funnel.attempt_ending_at(
   self,
   history: History,
+  after: Size?,
   latest: [Attempt],
   step: Size,
   position: Size,
 ) -> Attempt? {
   proved require step < @steps.size and position < history.events.size
-  proved require step == 0 or @is_latest(history.events, latest, step - 1, position)
+  proved require step == 0 or @is_latest(history.events, after, latest, step - 1, position)
   claim if result is some(attempt) {
     step <= latest.size
       and attempt.size == step + 1
       and attempt[step] == position
-      and @is_valid(history.events, attempt)
+      and @is_valid(history.events, after, attempt)
   }
 
   claim every other: Attempt {
-    if @is_valid(history.events, other) and step < other.size and other[step] == position {
+    if @is_valid(history.events, after, other) and step < other.size and other[step] == position {
       result is some(attempt) and other[0] <= attempt[0]
     }
   }
 
   if step > latest.size or history.events[position].kind != @steps[step].event { return none }
-  if step == 0 { return [position] }
+  if step == 0 {
+    return if @can_begin(history.events, after, position) { [position] } else { none }
+  }
+
   previous = latest[step - 1]
   if @can_extend(history.events, previous, position) { previous + [position] } else { none }
+}
+
+// Returns whether the event at `position` comes late enough and soon enough to be the first step,
+// with nothing before it that the step rules out.
+fn Funnel.can_begin(self, events: [Event], after: Size?, position: Size) -> Bool {
+  previous = after else return true
+  step = @steps[0]
+  previous < position
+    and is_within(step.within_seconds, events[previous], events[position])
+    and not events[previous + 1..position].any(event => step.unless.has(event.kind))
 }
 
 // Returns whether the event at `position` comes in time to be the attempt's next step, with nothing

@@ -25,7 +25,9 @@ fn history_of(words: Str) -> History {
   history
 }
 
-fn Funnel.on(self, words: Str) -> Attempt { @furthest_attempt(history_of(words)) }
+fn Funnel.on(self, words: Str, after: Size? = none) -> Attempt {
+  @furthest_attempt(history_of(words), after)
+}
 
 test "steps count only in order" {
   funnel = Funnel { steps: [create, invite, pay] }
@@ -85,6 +87,30 @@ test "an event doesn't disqualify the attempt that it's a step of" {
 
 test "of equal attempts, the first to arrive wins, with its steps as late as they can be" {
   expect Funnel { steps: [create, invite] }.on("c0 c5 i9 c20 i21") == [1, 2]
+}
+
+test "a search after a step doesn't see it, but sees a later event in the same second" {
+  funnel = Funnel { steps: [invite, pay] }
+  expect funnel.on("i0 i5 p6", after: 1) == []
+  expect funnel.on("i0 i5 i5 p6", after: 1) == [2, 3]
+}
+
+test "a first step's conditions apply since the step that the search begins after" {
+  funnel = Funnel { steps: [Step { ..invite, within_seconds: 10, unless: [:cancel_trial] }, pay] }
+  expect funnel.on("c0 c5 i15 p99", after: 1) == [2, 3]
+  expect funnel.on("c0 c5 i16 p99", after: 1) == []
+  expect funnel.on("x0 x0 i1 x2 p3", after: 1) == [2, 4]
+  expect funnel.on("c0 x0 i1", after: 0) == []
+
+  // An invitation that's too late to begin an attempt doesn't displace one that wasn't.
+  expect funnel.on("c0 i1 i11 p12", after: 0) == [1, 3]
+}
+
+test "the funnel's own conditions apply only from its first step" {
+  funnel = Funnel { steps: [invite, pay], within_seconds: 10, unless: [:cancel_trial] }
+  expect funnel.on("c0 x1 i50 p60", after: 0) == [2, 3]
+  expect funnel.on("c0 i50 p61", after: 0) == [1]
+  expect funnel.on("c0 i1 x2 p3", after: 0) == [1]
 }
 
 fn Funnel.why(self, words: Str) -> DropReason? {
@@ -160,8 +186,11 @@ test "the search agrees with trying every attempt" (
   var history = History()
   for (kind, gap) in drawn { history.add(EventKind.all[kind], gap) }
 
-  attempt = funnel.furthest_attempt(history)
-  expect plain.best_attempt(funnel, history.events) == attempt
-  expect plain.reason_of(funnel, history.events, attempt)
-    == reason_for(funnel, history.events, attempt)
+  afters: List<Size?> = [none, 0, 3, 8, 13]
+  for after in afters {
+    attempt = funnel.furthest_attempt(history, after)
+    expect plain.best_attempt(funnel, history.events, after) == attempt
+    expect plain.reason_of(funnel, history.events, attempt)
+      == reason_for(funnel, history.events, attempt)
+  }
 }

@@ -6,8 +6,8 @@ import ./funnel { Attempt, Funnel }
 import ./reasons { DropReason, Lost }
 import ./search { StepTotal }
 
-// Lists every valid attempt that begins with `taken`.
-fn attempts_from(funnel: Funnel, events: [Event], taken: Attempt) -> List<Attempt> {
+// Lists every valid attempt that begins with `taken`, and comes after any position `after`.
+fn attempts_from(funnel: Funnel, events: [Event], after: Size?, taken: Attempt) -> List<Attempt> {
   var found: List<Attempt> = [taken]
   step = funnel.steps.get(taken.size) else return found
   for position, event in events {
@@ -18,17 +18,21 @@ fn attempts_from(funnel: Funnel, events: [Event], taken: Attempt) -> List<Attemp
       if step.within_seconds is some(most) and event.at > events[last].at + most { continue }
       barred = funnel.unless + step.unless
       if events[last + 1..position].any(between => barred.has(between.kind)) { continue }
+    } else if after is some(dropped) {
+      if position <= dropped { continue }
+      if step.within_seconds is some(most) and event.at > events[dropped].at + most { continue }
+      if events[dropped + 1..position].any(between => step.unless.has(between.kind)) { continue }
     }
 
-    found.append(attempts_from(funnel, events, taken + [position]))
+    found.append(attempts_from(funnel, events, after, taken + [position]))
   }
 
   found
 }
 
 // The furthest attempt wins, then the first to arrive, and then the one whose steps are latest.
-pub fn best_attempt(funnel: Funnel, events: [Event]) -> Attempt {
-  attempts_from(funnel, events, [])
+pub fn best_attempt(funnel: Funnel, events: [Event], after: Size? = none) -> Attempt {
+  attempts_from(funnel, events, after, [])
       .max_by(attempt => (attempt.size, -(attempt.last() else 0), attempt.reversed()))
     else panic("the empty attempt is always valid")
 }
