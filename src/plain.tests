@@ -57,12 +57,18 @@ pub fn reason_of(funnel: Funnel, events: [Event], attempt: Attempt) -> DropReaso
   if late == earliest { :late } else if disqualified == earliest { :disqualified } else { :skipped }
 }
 
-data Outcome { times: List<Seconds>, reason: DropReason? }
+// For a question with `after_drop`, the position of each visitor's last step in the earlier funnel.
+pub type LastSteps = Map<Size, Size>
 
-fn outcome_of(source: Dataset, funnel: Funnel, visitor: Size) -> Outcome {
+data Outcome { dropped_at: Seconds?, times: List<Seconds>, last_step: Size?, reason: DropReason? }
+
+fn outcome_of(source: Dataset, funnel: Funnel, visitor: Size, after: LastSteps?) -> Outcome {
   events = source.history(visitor).events
-  attempt = best_attempt(funnel, events)
+  dropped: Size? = after.map(positions => positions.get(visitor) else panic("they took no step"))
+  attempt = best_attempt(funnel, events, dropped)
   Outcome {
+    dropped_at: dropped.map(position => events[position].at),
+    last_step: attempt.last(),
     times: attempt.map(position => events[position].at),
     reason: reason_of(funnel, events, attempt),
   }
@@ -88,8 +94,13 @@ pub fn everyone(source: Dataset) -> List<Size> {
   List.filled_by(source.visitors, visitor => Size(visitor))
 }
 
-pub fn totals(source: Dataset, funnel: Funnel, visitors: [Size]) -> List<StepTotal> {
-  outcomes = visitors.map(visitor => outcome_of(source, funnel, visitor))
+pub fn totals(
+  source: Dataset,
+  funnel: Funnel,
+  visitors: [Size],
+  after: LastSteps? = none,
+) -> List<StepTotal> {
+  outcomes = visitors.map(visitor => outcome_of(source, funnel, visitor, after))
   List.filled_by(funnel.steps.size, step => {
     reached = outcomes.map(outcome => outcome.times).filter(times => times.size > step)
     stopped = outcomes.filter(outcome => outcome.times.size == step)
@@ -99,7 +110,9 @@ pub fn totals(source: Dataset, funnel: Funnel, visitors: [Size]) -> List<StepTot
       median_delay_seconds: if step > 0 {
         median(reached.map(times => times[step] - times[step - 1]))
       } else {
-        none
+        median(
+          outcomes.filter_map(outcome => (try outcome.times.first()) - (try outcome.dropped_at))
+        )
       },
       lost: if step > 0 { count_reasons(stopped) } else { none },
     }
@@ -114,11 +127,25 @@ pub fn dropouts(
   visitors: [Size],
   depth: Size?,
   reason: DropReason? = none,
+  after: LastSteps? = none,
 ) -> List<Size> {
   visitors.filter(visitor => {
-    outcome = outcome_of(source, funnel, visitor)
+    outcome = outcome_of(source, funnel, visitor, after)
     if reason is not none and outcome.reason != reason { return false }
     taken = outcome.times.size
     if depth is some(wanted) { taken == wanted } else { 0 < taken < funnel.steps.size }
   })
+}
+
+pub fn last_steps(
+  source: Dataset,
+  funnel: Funnel,
+  visitors: [Size],
+  after: LastSteps? = none,
+) -> LastSteps {
+  Map.of_pairs(
+    visitors.filter_map(
+      visitor => (visitor, try outcome_of(source, funnel, visitor, after).last_step)
+    )
+  )
 }

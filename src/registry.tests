@@ -9,6 +9,7 @@ fn sample_dropouts() -> Dropouts {
     dropped_out: Group(BitSet.of([4])),
     stopped_before: [Group(BitSet.of([1, 2])), Group(BitSet.of([4]))],
     by_reason: [BitSet.of([4]), BitSet(), BitSet(), BitSet()].map(members => Group(copy members)),
+    trail: [],
   }
 }
 

@@ -4,17 +4,21 @@ import json { Json }
 import ./dataset { Dataset }
 import ./delays { Delays, is_median }
 import ./events { EventKind, History, Seconds }
-import ./funnel { Funnel }
+import ./funnel { Attempt, Funnel }
 import ./groups { Group, Scan }
 import ./reasons { DropReason, Lost, reason_for }
 import ./tally { Dropouts, Tally }
+import ./trails { Trail, last_step }
 
 pub type Search {
   pub readonly source: Dataset,
   pub readonly question: Funnel,
+  // The search goes on from each member's last step in this. If it's empty, it sees whole
+  // histories.
+  pub readonly trail: Trail,
   pub readonly scan: Scan,
   tally: Tally,
-  delays: List<Delays>,  // One for each step. The first step's stays empty.
+  delays: List<Delays>,  // One for each step. With no trail, the first step's stays empty.
   // For each visitor who's been counted, when they took their steps.
   times: ProofOnly<List<List<Seconds>>> = proof_only([]),
 }
@@ -28,33 +32,47 @@ pub type Search {
       == (@scan.group.has(visitor) and visitor < @scan.next)
   }
   claim every entry in @tally.counted {
-    entry.depth == follow(@question, @source.history(entry.visitor)).times.size
-      and entry.reason == follow(@question, @source.history(entry.visitor)).reason
+    entry.depth == follow(@question, @trail, @source.history(entry.visitor)).times.size
+      and entry.reason == follow(@question, @trail, @source.history(entry.visitor)).reason
   }
 
   // A step's delays are those of exactly the counted visitors who reached it.
   claim @times.size == @tally.counted.size and @delays.size == @question.steps.size
   claim every at, entry in @tally.counted {
-    @times[at] == follow(@question, @source.history(entry.visitor)).times
+    @times[at] == follow(@question, @trail, @source.history(entry.visitor)).times
   }
-  claim every step, seen in @delays { seen.added == delays_before(step, @times) }
+  claim every step, seen in @delays {
+    seen.added == delays_before(step, first_timed_step(@trail), @times)
+  }
 
-spec fn delays_before(step: Int, attempts: [List<Seconds>]) -> [Int] {
-  attempts.filter(times => 0 < step < times.size).map(times => delay_before(step, times))
+// A first step has a delay only if there's an earlier step to count it from.
+fn first_timed_step(trail: Trail) -> Size {
+  if trail.is_empty() { 1 } else { 0 }
+}
+
+spec fn delays_before(step: Int, first_timed: Size, attempts: [List<Seconds>]) -> [Int] {
+  attempts.filter(times => first_timed <= step < times.size).map(times => delay_before(step, times))
 }
 
 spec fn delay_before(step: Int, times: [Seconds]) -> Int {
-  if 0 < step < times.size { times[step] - times[step - 1] } else { 0 }
+  (times.get(step) else 0) - if step == 0 { 0 } else { times.get(step - 1) else 0 }
 }
 
-pub fn Search.new(source: Dataset, take question: Funnel, take group: Group) -> Search {
+pub fn Search.new(
+  source: Dataset,
+  take question: Funnel,
+  take group: Group,
+  take trail: Trail = [],
+) -> Search {
   claim result.source == source and identical(result.question, question)
   claim identical(result.scan.group, group) and result.scan.next == 0
+  claim identical(result.trail, trail)
 
   steps = question.steps.size
   Search {
     source,
     question,
+    trail,
     scan: Scan(group),
     tally: Tally(steps),
     delays: List.filled(steps, Delays()),
@@ -68,7 +86,7 @@ pub data Interrupted {}
 pub fn Search.advance(edit self, portion_size: Size) fails Interrupted {
   // It stays the same search.
   claim @source == old @source and identical(@question, old @question)
-  claim identical(@scan.group, old @scan.group)
+  claim identical(@scan.group, old @scan.group) and identical(@trail, old @trail)
 
   // It goes through a whole portion, or all that's left.
   claim if succeeds {
@@ -79,8 +97,9 @@ pub fn Search.advance(edit self, portion_size: Size) fails Interrupted {
   visitors = scan.take_portion(portion_size)
   source = @source
   question = @question
+  trail = @trail
   found = cores.compute(
-    () => Frozen.of(visitors.map(visitor => follow(question, source.history(visitor))))
+    () => Frozen.of(visitors.map(visitor => follow(question, trail, source.history(visitor))))
   ) else fail Interrupted {}
 
   prove every at in 0..visitors.size { visitors.has(visitors[at]) }
@@ -91,23 +110,30 @@ pub fn Search.advance(edit self, portion_size: Size) fails Interrupted {
     invariant @tally.counted.size == @scan.taken + at
     invariant @times.size == @tally.counted.size and @delays.size == @question.steps.size
     invariant every index, entry in @tally.counted {
-      @times[index] == follow(@question, @source.history(entry.visitor)).times
+      @times[index] == follow(@question, @trail, @source.history(entry.visitor)).times
     }
 
-    invariant every step, seen in @delays { seen.added == delays_before(step, @times) }
+    invariant every step, seen in @delays {
+      seen.added == delays_before(step, first_timed_step(@trail), @times)
+    }
+
     invariant every visitor: Size {
       @tally.counted.any(entry => entry.visitor == visitor)
         == ((@scan.group.has(visitor) and visitor < @scan.next) or visitors[..at].has(visitor))
     }
 
-    prove journey == follow(@question, @source.history(visitors[at]))
+    prove journey == follow(@question, @trail, @source.history(visitors[at]))
     times = journey.times
     @tally.add(visitors[at], times.size, journey.reason)
-    add_delays(edit @delays, times)
+    add_delays(edit @delays, first_timed_step(@trail), times)
     prove every step in 0..@delays.size {
-      delays_before(step, @times + [times])
-        == delays_before(step, @times)
-          + if 0 < step < times.size { [delay_before(step, times)] } else { [] }
+      delays_before(step, first_timed_step(@trail), @times + [times])
+        == delays_before(step, first_timed_step(@trail), @times)
+          + if first_timed_step(@trail) <= step < times.size {
+            [delay_before(step, times)]
+          } else {
+            []
+          }
     }
 
     @times = proof_only(@times + [times])
@@ -116,31 +142,40 @@ pub fn Search.advance(edit self, portion_size: Size) fails Interrupted {
   @scan = scan
 }
 
-fn add_delays(edit by_step: [Delays], times: [Seconds]) {
+fn add_delays(edit by_step: [Delays], first_timed: Size, times: [Seconds]) {
   require times.size <= by_step.size
   claim every step, seen in by_step {
     seen.added
       == (old by_step)[step].added
-        + if 0 < step < times.size { [delay_before(step, times)] } else { [] }
+        + if first_timed <= step < times.size { [delay_before(step, times)] } else { [] }
   }
 
-  for step in 1..times.size { by_step[step].add(times[step] - times[step - 1]) }
+  for step in first_timed..times.size {
+    by_step[step].add(if step == 0 { times[0] } else { times[step] - times[step - 1] })
+  }
 }
 
 // When each step of a visitor's furthest attempt was taken, and why they dropped out, if they did.
+// Times count from their last step in the trail, or with no trail, from when the records begin.
 data Journey { times: List<Seconds>, reason: DropReason? }
 
-fn follow(question: Funnel, history: History) -> Journey {
-  claim result.times.size == question.furthest_attempt(history).size
-  claim every step, position in question.furthest_attempt(history) {
-    result.times[step] == history.events[position].at
+fn follow(question: Funnel, trail: Trail, history: History) -> Journey {
+  spec dropped = last_step(trail, history)
+  spec furthest = question.furthest_attempt(history, dropped)
+  claim result.times.size == furthest.size
+  claim every step, position in furthest {
+    result.times[step]
+      == history.events[position].at
+        - if dropped is some(last) { history.events[last].at } else { 0 }
   }
 
-  claim result.reason == reason_for(question, history.events, question.furthest_attempt(history))
+  claim result.reason == reason_for(question, history.events, furthest)
 
-  attempt = question.furthest_attempt(history)
+  after = last_step(trail, history)
+  start = if after is some(position) { history.events[position].at } else { 0 }
+  attempt = question.furthest_attempt(history, after)
   Journey {
-    times: attempt.map(position => history.events[position].at),
+    times: attempt.map(position => history.events[position].at - start),
     reason: reason_for(question, history.events, attempt),
   }
 }
@@ -156,7 +191,7 @@ pub fn Search.totals(self) -> List<StepTotal> {
   }
 
   claim every step, total in result {
-    is_median(total.median_delay_seconds, delays_before(step, @times))
+    is_median(total.median_delay_seconds, delays_before(step, first_timed_step(@trail), @times))
   }
 
   // No step has more visitors than the one before, or than were searched.
@@ -182,13 +217,15 @@ pub fn Search.totals(self) -> List<StepTotal> {
   })
 }
 
-fn Search.depth_of(self, visitor: Size) -> Size {
-  @question.furthest_attempt(@source.history(visitor)).size
+fn Search.attempt_of(self, visitor: Size) -> Attempt {
+  history = @source.history(visitor)
+  @question.furthest_attempt(history, last_step(@trail, history))
 }
 
+fn Search.depth_of(self, visitor: Size) -> Size { @attempt_of(visitor).size }
+
 fn Search.reason_of(self, visitor: Size) -> DropReason? {
-  history = @source.history(visitor)
-  reason_for(@question, history.events, @question.furthest_attempt(history))
+  reason_for(@question, @source.history(visitor).events, @attempt_of(visitor))
 }
 
 // This is the only way to a search's groups, so nobody sees part of one.
@@ -216,5 +253,14 @@ pub fn Search.dropouts(self) -> Dropouts {
     }
   }
 
-  @tally.dropouts()
+  // A later question goes on from the last step of the attempt that was counted here.
+  claim every visitor: Size {
+    if result.dropped_out.has(visitor) {
+      last_step(result.trail, @source.history(visitor)) == @attempt_of(visitor).last()
+    }
+  }
+
+  // Each funnel in a trail uses up one of a member's events. So only an empty group's trail could
+  // grow without limit, and nobody needs that one.
+  @tally.dropouts(if @scan.taken == 0 { [] } else { @trail + [Frozen.of(@question)] })
 }

@@ -74,3 +74,77 @@ fn members_of(group: Group) -> List<Size> {
   var scan = Scan(group)
   scan.take_portion(1000)
 }
+
+fn finished_search(source: Dataset, question: Funnel, group: Group, trail: Trail) -> Search {
+  var search = Search(source, question, group, trail)
+  while not search.scan.is_finished() { search.advance(16) }
+  search
+}
+
+// Nearly everyone drops out of these, so a chain of them still has visitors at its end.
+data Link { first: DrawnStep, second: DrawnStep?, limit: Limit?, unless: Kind?, is_fresh: Bool }
+
+fn Link.question(self) -> Funnel {
+  drawn: List<DrawnStep> = if @second is some(step) { [@first, step] } else { [@first] }
+  Funnel {
+    steps: drawn.map(step => Step {
+      event: event_of(step.kind),
+      within_seconds: step.limit.map(seconds_of),
+      unless: events_of(step.unless),
+    }) + [Step { event: :pay }],
+    within_seconds: @limit.map(seconds_of),
+    unless: events_of(@unless),
+  }
+}
+
+test "each search in a chain goes on from the last step of the one before" (
+  seed: Int,
+  links: [Link; 4],
+) {
+  source = Dataset { seed, visitors: 60 }
+  var group = Group.everyone(source.visitors), trail: Trail = []
+  var visitors = plain.everyone(source), after: plain.LastSteps? = none
+  for link in links {
+    if link.is_fresh {
+      trail = []
+      after = none
+    }
+
+    question = link.question()
+    search = finished_search(source, question, group, trail)
+    groups = search.dropouts()
+    expect search.totals() == plain.totals(source, question, visitors, after)
+    expect groups.by_reason.map(members_of) == DropReason.all.map(
+      reason => plain.dropouts(source, question, visitors, none, reason, after)
+    )
+
+    (group, trail) = (groups.dropped_out, groups.trail)
+    (visitors, after) = (
+      plain.dropouts(source, question, visitors, none, after: after),
+      plain.last_steps(source, question, visitors, after),
+    )
+    expect members_of(group) == visitors
+  }
+}
+
+test "a chain can go through every visit of a history, and then its trail stops growing" {
+  source = Dataset { seed: 1, visitors: 60 }
+  visits = plain.everyone(source)
+    .map(visitor => source.history(visitor).events.count(event => event.kind == :visit_site))
+  expect visits.max() is some(most) and 8 < most < 30
+
+  // None of these visitors pays in the same second as a visit, so each drops out at every visit.
+  question = Funnel {
+    steps: [Step { event: :visit_site }, Step { event: :pay }],
+    within_seconds: 0,
+  }
+
+  var group = Group.everyone(source.visitors), trail: Trail = []
+  for depth in 0..40 {
+    groups = finished_search(source, question, group, trail).dropouts()
+    (group, trail) = (groups.dropped_out, groups.trail)
+    expect group.size == visits.count(count => count > depth)
+  }
+
+  expect trail.is_empty()
+}

@@ -2,6 +2,7 @@
 import bitset { BitSet }
 import ./groups { Group }
 import ./reasons { DropReason, Lost }
+import ./trails { Trail }
 
 // A visitor's depth is how many steps their furthest attempt has. Only a dropout has a reason.
 pub data Counted { visitor: Size, depth: Size, reason: DropReason? }
@@ -93,10 +94,16 @@ pub fn Tally.add(edit self, visitor: Size, depth: Size, reason: DropReason?) {
   @counted = proof_only(@counted + [Counted { visitor, depth, reason }])
 }
 
-// The groups that one funnel makes.
-pub data Dropouts { dropped_out: Group, stopped_before: List<Group>, by_reason: List<Group> }
+// The groups that one funnel makes, and the trail that ends with it.
+pub data Dropouts {
+  dropped_out: Group,
+  stopped_before: List<Group>,
+  by_reason: List<Group>,
+  trail: Trail,
+}
 
-pub fn Tally.dropouts(self) -> Dropouts {
+pub fn Tally.dropouts(self, take trail: Trail) -> Dropouts {
+  claim identical(result.trail, trail)
   claim result.stopped_before.size == @stopped_before.size
   claim every step, members in result.stopped_before {
     every visitor: Size { members.has(visitor) == @stopped_before[step].has(visitor) }
@@ -112,5 +119,6 @@ pub fn Tally.dropouts(self) -> Dropouts {
     dropped_out: Group(copy @dropped_out),
     stopped_before: @stopped_before.map(members => Group(copy members)),
     by_reason: @by_reason.map(members => Group(copy members)),
+    trail,
   }
 }

@@ -18,7 +18,7 @@ fn sample_tally() -> Tally {
 
 test "each visitor is counted as far as they got, and grouped by where they stopped" {
   tally = sample_tally()
-  dropouts = tally.dropouts()
+  dropouts = tally.dropouts([])
   expect tally.reached == [4, 2, 1]
   expect dropouts.stopped_before.map(members_of) == [[0, 5], [1, 4], [3]]
   expect members_of(dropouts.dropped_out) == [1, 3, 4]
@@ -33,5 +33,5 @@ test "each dropout is counted under their reason, at the step that they didn't r
 test "nobody drops out of a funnel with one step" {
   var tally = Tally(1)
   for visitor, depth in [0, 1] { tally.add(visitor, depth, none) }
-  expect tally.dropouts().dropped_out.size == 0
+  expect tally.dropouts([]).dropped_out.size == 0
 }

@@ -1,0 +1,19 @@
+// Where a group's members took their last step. Like a history, that's worked out again whenever
+// it's needed, so a group takes no more memory for it.
+import ./events { History }
+import ./funnel { Funnel }
+
+// The funnels that led to a group. The first searched whole histories, and each of the others went
+// on from the last step of the one before. They're kept here even after their calls are released.
+pub type Trail = List<Frozen<Funnel>>
+
+// Returns the position of a member's last step in the trail's last funnel. With no funnels, there's
+// no such step.
+pub fn last_step(trail: [Frozen<Funnel>], history: History) -> Size? {
+  claim terminates
+
+  latest = try trail.last()
+  attempt = latest.value.furthest_attempt(history, last_step(trail[..trail.size - 1], history))
+  position = attempt.last() else panic("a member has entered each of the trail's funnels")
+  position
+}
