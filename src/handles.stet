@@ -3,6 +3,7 @@ import codec
 import ./groups { Group }
 import ./reasons { DropReason }
 import ./tally { Dropouts }
+import ./trails { Trail }
 
 // Names one funnel's groups. Whoever has it may use them, so it mustn't be guessable.
 pub type Token = Text
@@ -44,7 +45,8 @@ pub fn Handle.pick(self, dropouts: Dropouts) -> Group {
 }
 
 // Who a call is about: a handle's group, or just those in it who dropped out for one reason.
-pub data Selection { handle: Handle, reason: DropReason? = none }
+// With `after_drop`, it's only about what they did after their last step.
+pub data Selection { handle: Handle, reason: DropReason? = none, after_drop: Bool = false }
 
 pub fn Selection.pick(self, dropouts: Dropouts) -> Group {
   claim if @reason is none { identical(result, @handle.pick(dropouts)) }
@@ -57,6 +59,13 @@ pub fn Selection.pick(self, dropouts: Dropouts) -> Group {
 
   group = @handle.pick(dropouts)
   if @reason is some(reason) { group.narrow(dropouts.by_reason[Int(reason)]) } else { group }
+}
+
+// Returns the trail to go on from, which is empty for a search of whole histories.
+pub fn Selection.trail(self, dropouts: Dropouts) -> Trail {
+  claim if @after_drop { identical(result, dropouts.trail) } else { result.is_empty() }
+
+  if @after_drop { dropouts.trail } else { [] }
 }
 
 test "a handle reads back" (depth: Size?) {

@@ -2,6 +2,7 @@
 import json
 import tasks
 import server/scenarios { checkpoint, close, send_sigterm, wait, write_bytes, write_bytes_until }
+import ./events { Seconds }
 import ./funnel { Funnel, Step }
 import ./plain
 import ./protocol { Accepted, HistoryReply, Problem, Reply, Totals }
@@ -618,5 +619,120 @@ test "a reason narrows a funnel's group, even if it's asked early" with scenario
     narrowed = plain.dropouts(sample, trial_funnel, plain.everyone(sample), none, reason)
     expect not narrowed.is_empty()
     expect_answer(receive("bob"), 2, signup_funnel, narrowed)
+  })
+}
+
+const funnel_b = `"steps":[{"event":"hit_error"},{"event":"contact_support","within_seconds":3600}]`
+const after_drop = `,"after_drop":true`
+
+fn one_step(event: Str, more: Str = "") -> Text { "\"steps\":[\{\"event\":\"{event}\"{more}}]" }
+
+fn last_totals(replies: [Reply]) -> Totals {
+  [.., :done(totals)] = replies else panic("it didn't finish")
+  totals
+}
+
+// Asks a funnel of one step, and returns its total, its visitors and their median delay.
+fn count_one_step(fields: Str) -> (Int, Int, Seconds?) {
+  totals = last_totals(call("cy", funnel_request(1, fields)))
+  expect outline(send("cy", release(1))) == "released 1" and losses_of(totals) == "-"
+  (totals.total, totals.steps[0].visitors, totals.steps[0].median_delay_seconds)
+}
+
+test "after_drop leaves out what came before the last step" with scenarios {
+  with_owners_server(() => {
+    b_on_dropouts = funnel_b + among(finish_a().dropped_out)
+    whole = last_totals(call("bob", funnel_request(2, b_on_dropouts)))
+    expect whole.total == 3174 and counts_of(whole) == [814, 28]
+
+    replies = call("bob", funnel_request(3, b_on_dropouts + after_drop))
+    next = last_totals(replies)
+    expect next.total == 3174 and counts_of(next) == [626, 20]
+    expect next.steps.filter_map(step => step.median_delay_seconds) == [144_000, 1370]
+    expect losses_of(next) == "- 104/0/0/502"
+    expect first_five(handles_in(replies).stopped_before[0], "").1.has(3)
+  })
+}
+
+test "after_drop doesn't see the last step's own event, but sees the rest of its second"
+    with scenarios {
+  with_owners_server(() => {
+    a = finish_a()
+    trial_again = one_step("start_trial") + among(a.stopped_before[1])
+    expect count_one_step(trial_again) == (1384, 1384, none)
+    expect count_one_step(trial_again + after_drop) == (1384, 94, 324_000)
+
+    at_once = `{"event":"hit_error","within_seconds":0}`
+    next = among(a.dropped_out) + after_drop
+    expect count_one_step("\"steps\":[{at_once}]{next}") == (3174, 2, 0)
+
+    // With a step that they don't take, they become a group that can be listed.
+    replies = call("bob", funnel_request(2, "\"steps\":[{at_once},{at_once}]{next}"))
+    expect first_five(handles_in(replies).dropped_out, "") == (2, [5808, 5851])
+  })
+}
+
+test "a first step's conditions apply since the last step, and the funnel's don't" with scenarios {
+  with_owners_server(() => {
+    late = among(finish_a().dropped_out) + because("late") + after_drop
+    no_visit = `,"unless":["visit_site"]`
+    expect count_one_step(one_step("pay") + late) == (445, 279, 1_080_000)
+    expect count_one_step(one_step("pay", no_visit) + late) == (445, 81, 968_000)
+    expect count_one_step(one_step("pay") + late + no_visit + `,"within_seconds":0`)
+      == (445, 279, 1_080_000)
+  })
+}
+
+test "a follow-up's own groups can be followed up, after the first funnel is released"
+    with scenarios {
+  with_owners_server(() => {
+    b = handles_in(
+      call("bob", funnel_request(2, funnel_b + among(finish_a().dropped_out) + after_drop))
+    )
+    expect outline(send("ann", release(1))) == "released 1"
+
+    error = one_step("hit_error") + among(b.dropped_out)
+    expect count_one_step(error + after_drop) == (606, 163, 260_000)
+    expect count_one_step(error) == (606, 606, none)
+  })
+}
+
+test "a question with a reason and after_drop waits or fails as any other does" with scenarios {
+  with_owners_server(() => {
+    late = among(start("ann", funnel_request(1, funnel_a))) + because("late") + after_drop
+    expect outline(send("bob", funnel_request(2, one_step("pay") + late))) == "accepted 2"
+
+    // The last portion comes after two seconds.
+    expect write_bytes_until("bob", "", 1500ms, _ => false).bytes().is_empty()
+    if each(true, false) {
+      totals = last_totals(receive("bob"))
+      expect totals.total == 445 and counts_of(totals) == [279]
+    } else {
+      _ = send("ann", cancel(1))
+      expect outline(receive("bob")) == "failed 2 group_canceled"
+    }
+  })
+}
+
+test "a misplaced reason or after_drop is refused without waiting for the group" with scenarios {
+  with_owners_server(() => {
+    a = handles_in(send("ann", funnel_request(1, funnel_a)))
+    outsiders = among(a.stopped_before[0])
+    requests: List<Text> = [
+      signup(2, among(a.dropped_out) + because("bored")),
+      signup(2, because("late")),
+      signup(2, after_drop),
+      signup(2, outsiders + because("late")),
+      signup(2, outsiders + after_drop),
+      members(2, a.stopped_before[0], because("late")),
+      members(2, a.dropped_out, after_drop),
+      funnel_request(2, one_step("pay", `,"within_seconds":1`) + among(a.dropped_out)),
+    ]
+    for request in requests {
+      expect outline(send("bob", request)) == "refused 2 bad_request"
+    }
+
+    // It was still unfinished.
+    expect send("ann", cancel(1)) + receive("ann") is [.., :canceled(_)]
   })
 }

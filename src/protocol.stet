@@ -32,15 +32,13 @@ pub fn Request.id(self) -> CallId {
   }
 }
 
-pub type Steps = List<Step>
-  where 1 <= it.size <= max_steps,
-    it[0].within_seconds is none and it[0].unless.is_empty(),
-    "can't begin with a step that has within_seconds or unless"
+pub type Steps = List<Step> where 1 <= it.size <= max_steps
 
 pub data FunnelRequest {
   id: CallId,
   group: Handle? = none,  // Without one, the question is about everyone.
   reason: DropReason? = none,
+  after_drop: Bool? = none,
   steps: Steps,
   within_seconds: Seconds? = none,
   unless: List<EventKind> = [],
@@ -50,7 +48,9 @@ pub fn FunnelRequest.question(self) -> Funnel {
   Funnel { steps: @steps, within_seconds: @within_seconds, unless: @unless }
 }
 
-pub fn FunnelRequest.about(self) -> Selection? { Selection { handle: try @group, reason: @reason } }
+pub fn FunnelRequest.about(self) -> Selection? {
+  Selection { handle: try @group, reason: @reason, after_drop: @after_drop == true }
+}
 
 pub data MembersRequest {
   id: CallId,
@@ -119,15 +119,28 @@ pub fn parse_request(line: [u8]) -> Request fails Problem {
 // Describes a field that makes no sense beside the others, if there is one.
 fn Request.misplaced_field(self) -> Text? {
   match self {
-    :funnel(FunnelRequest { reason: some(_), group, .. }) if not names_dropouts(group) =>
-      needs_dropouts("reason")
-    :members(MembersRequest { reason: some(_), group, .. }) if not names_dropouts(group) =>
+    :funnel(request) => request.misplaced_field()
+    :members(request) if request.reason is not none and not names_dropouts(request.group) =>
       needs_dropouts("reason")
     else => none
   }
 }
 
-// Those who never entered a funnel have no reason.
+fn FunnelRequest.misplaced_field(self) -> Text? {
+  if not names_dropouts(@group) {
+    if @reason is not none { return needs_dropouts("reason") }
+    if @after_drop == true { return needs_dropouts("after_drop") }
+  }
+
+  first = @steps[0]
+  if @after_drop != true and (first.within_seconds is not none or not first.unless.is_empty()) {
+    return `"steps": can't begin with a step that has within_seconds or unless`
+  }
+
+  none
+}
+
+// Those who never entered a funnel have no reason, and no last step.
 fn names_dropouts(group: Handle?) -> Bool { group is some(handle) and handle.depth != 0 }
 
 fn needs_dropouts(field: Str) -> Text { "\"{field}\": needs a group other than stopped_before[0]" }

@@ -29,6 +29,12 @@ test "a funnel that makes no sense is refused" {
     `"steps":[{"event":"pay"}],"reason":"late"`,
     `"steps":[{"event":"pay"}],"group":null,"reason":"late"`,
     `"steps":[{"event":"pay"}],"group":"9f.0","reason":"late"`,
+    `"steps":[{"event":"pay"}],"after_drop":true`,
+    `"steps":[{"event":"pay"}],"group":"9f.0","after_drop":true`,
+    `"steps":[{"event":"pay"}],"group":"9f","after_drop":1`,
+    `"steps":[{"event":"pay","within_seconds":1}],"group":"9f","reason":"late"`,
+    `"steps":[{"event":"pay","within_seconds":1}],"group":"9f","after_drop":false`,
+    `"steps":[{"event":"pay","unless":["hit_error"]}],"group":"9f","after_drop":null`,
   )
   expect funnel_with(fields) fails Problem { id: some(7), code: :bad_request, .. }
 }
@@ -36,8 +42,13 @@ test "a funnel that makes no sense is refused" {
 fn members_with(fields: Str) -> Request { parse_request("\{\"op\":\"members\",\"id\":7,{fields}}") }
 
 test "a listing that makes no sense is refused" {
-  fields =
-    each(`"group":"9f","reason":"bored"`, `"reason":"late"`, `"group":"9f.0","reason":"late"`)
+  fields = each(
+    `"group":"9f","reason":"bored"`,
+    `"reason":"late"`,
+    `"group":"9f.0","reason":"late"`,
+    `"group":"9f","after_drop":true`,
+    `"group":"9f","after_drop":false`,
+  )
   expect members_with(fields) fails Problem { id: some(7), code: :bad_request, .. }
 }
 
@@ -45,6 +56,16 @@ test "a null reason counts as left out" {
   steps = `"steps":[{"event":"pay"}]`
   expect funnel_with(steps + `,"reason":null`) == funnel_with(steps)
   expect members_with(`"group":"9f.0","reason":null`) == members_with(`"group":"9f.0"`)
+}
+
+test "an after_drop that's null or false counts as left out" {
+  group = each("null", `"9f"`, `"9f.0"`)
+  fields = `"steps":[{"event":"pay"}],"group":` + group
+  (:funnel(given), :funnel(left_out)) = (
+    funnel_with(fields + `,"after_drop":` + each("null", "false")),
+    funnel_with(fields),
+  ) else panic("not a funnel")
+  expect given.about() == left_out.about()
 }
 
 test "a funnel has at most 16 steps" {

@@ -13,6 +13,7 @@ import ./protocol {
 import ./reasons { DropReason }
 import ./registry { ClientId, Groups, Notice, Registry }
 import ./search { Search }
+import ./trails { Trail }
 
 const max_calls = 64
 const portion_bytes_per_visitor = 150  // The longest funnel takes about 135, and a listing less.
@@ -50,12 +51,14 @@ spec fn Session.waiting_for(self, token: Token) -> [Waiting] {
   @waiting.filter(call => call.about.handle.token == token)
 }
 
-// Says that this call is about to put this question to the whole of this group.
-spec fn Running.begins(self, id: CallId, question: Question, group: Group) -> Bool {
+// Says that this call is about to put this question to the whole of this group, and that a
+// funnel goes on from this trail.
+spec fn Running.begins(self, id: CallId, question: Question, group: Group, trail: Trail) -> Bool {
   @id == id and match @work {
     :searching(work) => question is :funnel(asked)
       and identical(work.question, asked)
       and identical(work.scan.group, group)
+      and identical(work.trail, trail)
       and work.scan.next == 0
     :listing(scan, _) => question is :members(_) and identical(scan.group, group) and scan.next == 0
   }
@@ -97,6 +100,7 @@ fn Session.start_funnel(edit self, request: FunnelRequest) -> Reply fails Reason
     id == request.id
       and about?.handle == request.group
       and (about is none or about?.reason == request.reason)
+      and (about is none or about?.after_drop == (request.after_drop else false))
       and question is :funnel(asked)
       and asked.steps == request.steps
       and asked.within_seconds == request.within_seconds
@@ -178,17 +182,20 @@ fn Session.start_members(edit self, request: MembersRequest) -> Reply fails Reas
 // Takes on a call about a group, or about everyone.
 fn Session.start(edit self, id: CallId, about: Selection?, question: Question) fails Reason {
   // It begins at once only on everyone, or on its pick of the groups that the registry gave.
-  claim before Session.run(_, _, _, group) {
+  claim before Session.run(_, _, _, group, trail) {
     if about is some(chosen) {
       any Registry.look_up(_, _, asked) returned :ready(found) {
-        asked == chosen.handle and identical(chosen.pick(found), group)
+        asked == chosen.handle
+          and identical(chosen.pick(found), group)
+          and identical(chosen.trail(found), trail)
       }
     } else {
-      every visitor: Size { group.has(visitor) == (visitor < old @source.visitors) }
+      trail.is_empty()
+        and every visitor: Size { group.has(visitor) == (visitor < old @source.visitors) }
     }
   }
 
-  claim before Session.run(_, run_id, asked, _) { run_id == id and identical(asked, question) }
+  claim before Session.run(_, run_id, asked, _, _) { run_id == id and identical(asked, question) }
   claim if succeeds {
     Session.run called
       or (about is some(chosen)
@@ -198,22 +205,22 @@ fn Session.start(edit self, id: CallId, about: Selection?, question: Question) f
   @check_unused(id)
   if @waiting.size + @running.size + @finished.size >= max_calls { fail Reason.too_many_calls }
 
-  selection = about else return @run(id, question, Group.everyone(@source.visitors))
+  selection = about else return @run(id, question, Group.everyone(@source.visitors), [])
   match shared_state.change(Groups, (state, _) => state.look_up(@client, selection.handle)) {
-    :ready(dropouts) => @run(id, question, selection.pick(dropouts))
+    :ready(dropouts) => @run(id, question, selection.pick(dropouts), selection.trail(dropouts))
     :pending => @waiting.push(Waiting { id, about: selection, question })
     :unknown => fail Reason.unknown_group
   }
 }
 
-fn Session.run(edit self, id: CallId, question: Question, group: Group) {
+fn Session.run(edit self, id: CallId, question: Question, group: Group, trail: Trail) {
   proved require every call in @waiting { call.id != id }
   claim @running.size == old @running.size + 1
-    and @running[@running.size - 1].begins(id, question, group)
+    and @running[@running.size - 1].begins(id, question, group, trail)
   claim every at in 0..old @running.size { identical(@running[at], (old @running)[at]) }
 
   work: Work = match question {
-    :funnel(asked) => :searching(Search(@source, asked, group))
+    :funnel(asked) => :searching(Search(@source, asked, group, trail))
     :members(limit) => :listing(Scan(group), min(limit else group.size, group.size))
   }
 
@@ -308,7 +315,12 @@ fn Session.end_waits(edit self, notice: Notice) -> List<Reply> {
     result.is_empty()
       and @running.size == old @running.size + (old self).waiting_for(notice.token).size
       and every at, call in (old self).waiting_for(notice.token) {
-        @running[old @running.size + at].begins(call.id, call.question, call.about.pick(dropouts))
+        @running[old @running.size + at].begins(
+          call.id,
+          call.question,
+          call.about.pick(dropouts),
+          call.about.trail(dropouts),
+        )
       }
   }
 
@@ -333,7 +345,7 @@ fn Session.end_waits(edit self, notice: Notice) -> List<Reply> {
       for at, call in ended {
         invariant @running.size == old @running.size + at
 
-        @run(call.id, call.question, call.about.pick(dropouts))
+        @run(call.id, call.question, call.about.pick(dropouts), call.about.trail(dropouts))
       }
 
       []

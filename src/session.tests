@@ -17,12 +17,16 @@ const questions: List<Funnel> = [
 type Few = Int where 0 <= it <= 2
 
 // One of the handles of a recent funnel, where a depth of 2 is one that it doesn't have.
-data Pick { funnels_back: Few, depth: Few?, reason: DropReason? = none }
+data Pick { funnels_back: Few, depth: Few? }
+
+// This has an action of its own, since a reason often leaves too few for a second portion.
+data FollowUp { reason: DropReason? = none, after_drop: Bool = false }
 
 type Action =
   | ask(id: Few, question: Few)
   | ask_about(id: Few, question: Few, group: Pick)
   | list(id: Few, group: Pick)
+  | follow_up(id: Few, question: Few?, group: Pick, how: FollowUp)
   | cancel(id: Few)
   | release(id: Few)
   | take_turn
@@ -38,6 +42,7 @@ data Call {
   handle: Handle?,
   parent: Size?,  // The position of the call that makes its group.
   visitors: List<Size>,
+  after: plain.LastSteps? = none,
   reported: Size = 0,
   stage: Stage = :unfinished,
 }
@@ -76,11 +81,20 @@ fn notice_tokens(client: ClientId) -> List<Token> {
 
 fn refusal(reason: Reason, id: CallId) -> Reply { :refused(reason.problem(id)) }
 
-fn World.start(edit self, client: Few, id: CallId, question: Funnel?, pick: Pick?) {
+fn World.start(
+  edit self,
+  client: Few,
+  id: CallId,
+  question: Funnel?,
+  pick: Pick?,
+  how: FollowUp = FollowUp {},
+) {
   var call = Call { client, id, question, handle: none, parent: none, visitors: [] }
   var group: Handle? = none, is_known = true
-  reason = pick?.reason
-  if pick is some(Pick { funnels_back, depth, .. }) {
+
+  // These are refused with a depth of 0, before a session sees them.
+  FollowUp { reason, after_drop } = if pick?.depth == 0 { FollowUp {} } else { how }
+  if pick is some(Pick { funnels_back, depth }) {
     funnels =
       List.filled_by(@calls.size, at => Size(at)).filter(at => @calls[at].handle is not none)
     if funnels.is_empty() { return }
@@ -90,13 +104,16 @@ fn World.start(edit self, client: Few, id: CallId, question: Funnel?, pick: Pick
     group = Handle { ..handle, depth }
     is_known = parent.stage is :unfinished | :answered and depth != 2
     call.parent = at
-    call.visitors = plain.dropouts(source, asked, parent.visitors, depth, reason)
+    call.visitors = plain.dropouts(source, asked, parent.visitors, depth, reason, parent.after)
+    if after_drop {
+      call.after = plain.last_steps(source, asked, parent.visitors, parent.after)
+    }
   } else {
     call.visitors = plain.everyone(source)
   }
 
   request: Request = if question is some(Funnel { steps, within_seconds, unless }) {
-    :funnel(FunnelRequest { id, group, reason, steps, within_seconds, unless })
+    :funnel(FunnelRequest { id, group, reason, after_drop, steps, within_seconds, unless })
   } else {
     :members(MembersRequest { id, group: group else panic("a listing has a group"), reason })
   }
@@ -163,7 +180,7 @@ fn Call.next_portion(edit self) -> Reply {
     return :members(Members { id: @id, total, visitors: @visitors[from..@reported], more })
   }
 
-  steps = plain.totals(source, question, @visitors[..@reported])
+  steps = plain.totals(source, question, @visitors[..@reported], @after)
   totals = Totals { id: @id, searched: @reported, total, steps }
   if more { return :progress(totals) }
   @stage = :answered
@@ -184,6 +201,8 @@ fn World.act(edit self, client: Few, action: Action) {
     :ask(id, question) => @start(client, id, questions[question], none)
     :ask_about(id, question, group) => @start(client, id, questions[question], group)
     :list(id, group) => @start(client, id, none, group)
+    :follow_up(id, question, group, how) =>
+      @start(client, id, question.map(at => copy questions[at]), group, how)
     :cancel(id) => @end(client, id, is_cancel: true)
     :release(id) => @end(client, id, is_cancel: false)
     :take_turn => @take_turn(client)
