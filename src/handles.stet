@@ -47,6 +47,7 @@ pub fn Handle.pick(self, dropouts: Dropouts) -> Group {
 // Who a call is about: a handle's group, or just those in it who dropped out for one reason.
 // With `after_drop`, it's only about what they did after their last step.
 pub data Selection { handle: Handle, reason: DropReason? = none, after_drop: Bool = false }
+  where handle.depth != 0 or (reason is none and not after_drop)
 
 pub fn Selection.pick(self, dropouts: Dropouts) -> Group {
   claim if @reason is none { identical(result, @handle.pick(dropouts)) }

@@ -39,12 +39,17 @@ pub spec fn is_reason(
   reason: DropReason,
 ) -> Bool {
   last_step = attempt.last() else return false
-  decisive = range_list(last_step + 1, events.size)
-    .first_where(position => reason_at(funnel, events, attempt, position) is not none)
-  if decisive is some(position) {
-    reason_at(funnel, events, attempt, position) == reason
+  if reason == :stalled {
+    every position in last_step + 1..events.size {
+      reason_at(funnel, events, attempt, position) is none
+    }
   } else {
-    reason == :stalled
+    any decisive in last_step + 1..events.size {
+      reason_at(funnel, events, attempt, decisive) == reason
+        and every earlier in last_step + 1..decisive {
+          reason_at(funnel, events, attempt, earlier) is none
+        }
+    }
   }
 }
 

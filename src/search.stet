@@ -41,17 +41,15 @@ pub type Search {
   claim every at, entry in @tally.counted {
     @times[at] == follow(@question, @trail, @source.history(entry.visitor)).times
   }
-  claim every step, seen in @delays {
-    seen.added == delays_before(step, first_timed_step(@trail), @times)
-  }
+  claim every step, seen in @delays { seen.added == delays_before(step, @trail, @times) }
 
 // A first step has a delay only if there's an earlier step to count it from.
-fn first_timed_step(trail: Trail) -> Size {
-  if trail.is_empty() { 1 } else { 0 }
+spec fn has_delay(step: Int, trail: Trail, times: [Seconds]) -> Bool {
+  0 <= step < times.size and (step > 0 or not trail.is_empty())
 }
 
-spec fn delays_before(step: Int, first_timed: Size, attempts: [List<Seconds>]) -> [Int] {
-  attempts.filter(times => first_timed <= step < times.size).map(times => delay_before(step, times))
+spec fn delays_before(step: Int, trail: Trail, attempts: [List<Seconds>]) -> [Int] {
+  attempts.filter(times => has_delay(step, trail, times)).map(times => delay_before(step, times))
 }
 
 spec fn delay_before(step: Int, times: [Seconds]) -> Int {
@@ -113,9 +111,7 @@ pub fn Search.advance(edit self, portion_size: Size) fails Interrupted {
       @times[index] == follow(@question, @trail, @source.history(entry.visitor)).times
     }
 
-    invariant every step, seen in @delays {
-      seen.added == delays_before(step, first_timed_step(@trail), @times)
-    }
+    invariant every step, seen in @delays { seen.added == delays_before(step, @trail, @times) }
 
     invariant every visitor: Size {
       @tally.counted.any(entry => entry.visitor == visitor)
@@ -125,15 +121,11 @@ pub fn Search.advance(edit self, portion_size: Size) fails Interrupted {
     prove journey == follow(@question, @trail, @source.history(visitors[at]))
     times = journey.times
     @tally.add(visitors[at], times.size, journey.reason)
-    add_delays(edit @delays, first_timed_step(@trail), times)
+    add_delays(edit @delays, @trail, times)
     prove every step in 0..@delays.size {
-      delays_before(step, first_timed_step(@trail), @times + [times])
-        == delays_before(step, first_timed_step(@trail), @times)
-          + if first_timed_step(@trail) <= step < times.size {
-            [delay_before(step, times)]
-          } else {
-            []
-          }
+      delays_before(step, @trail, @times + [times])
+        == delays_before(step, @trail, @times)
+          + if has_delay(step, @trail, times) { [delay_before(step, times)] } else { [] }
     }
 
     @times = proof_only(@times + [times])
@@ -142,17 +134,16 @@ pub fn Search.advance(edit self, portion_size: Size) fails Interrupted {
   @scan = scan
 }
 
-fn add_delays(edit by_step: [Delays], first_timed: Size, times: [Seconds]) {
+fn add_delays(edit by_step: [Delays], trail: Trail, times: [Seconds]) {
   require times.size <= by_step.size
   claim every step, seen in by_step {
     seen.added
       == (old by_step)[step].added
-        + if first_timed <= step < times.size { [delay_before(step, times)] } else { [] }
+        + if has_delay(step, trail, times) { [delay_before(step, times)] } else { [] }
   }
 
-  for step in first_timed..times.size {
-    by_step[step].add(if step == 0 { times[0] } else { times[step] - times[step - 1] })
-  }
+  if not trail.is_empty() and times.first() is some(first) { by_step[0].add(first) }
+  for step in 1..times.size { by_step[step].add(times[step] - times[step - 1]) }
 }
 
 // When each step of a visitor's furthest attempt was taken, and why they dropped out, if they did.
@@ -191,7 +182,7 @@ pub fn Search.totals(self) -> List<StepTotal> {
   }
 
   claim every step, total in result {
-    is_median(total.median_delay_seconds, delays_before(step, first_timed_step(@trail), @times))
+    is_median(total.median_delay_seconds, delays_before(step, @trail, @times))
   }
 
   // No step has more visitors than the one before, or than were searched.
@@ -256,9 +247,13 @@ pub fn Search.dropouts(self) -> Dropouts {
   // A later question goes on from the last step of the attempt that was counted here.
   claim every visitor: Size {
     if result.dropped_out.has(visitor) {
-      last_step(result.trail, @source.history(visitor)) == @attempt_of(visitor).last()
+      last_step(result.trail, @source.history(visitor)) is some(position)
+        and position == @attempt_of(visitor).last()
     }
   }
+
+  prove every entry in @tally.counted { entry.depth == @depth_of(entry.visitor) }
+  prove every entry in @tally.counted { entry.reason == @reason_of(entry.visitor) }
 
   // Each funnel in a trail uses up one of a member's events. So only an empty group's trail could
   // grow without limit, and nobody needs that one.

@@ -13,7 +13,7 @@ pub fn last_step(trail: [Frozen<Funnel>], history: History) -> Size? {
   claim terminates
 
   latest = try trail.last()
-  attempt = latest.value.furthest_attempt(history, last_step(trail[..trail.size - 1], history))
-  position = attempt.last() else panic("a member has entered each of the trail's funnels")
-  position
+
+  // allow(deep-input): each funnel takes a step, so a member's trail is no longer than their history
+  latest.value.furthest_attempt(history, last_step(trail[..trail.size - 1], history)).last()
 }
