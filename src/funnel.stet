@@ -58,6 +58,23 @@ pub spec fn Funnel.is_overdue(self, events: [Event], attempt: [Size], position: 
 
 spec fn exceeds(elapsed: Int, limit: Seconds?) -> Bool { limit is some(most) and elapsed > most }
 
+// Nothing that happened up to a member's last step satisfies a step, or disqualifies an attempt.
+pub proof fn earlier_events_never_matter(
+  funnel: Funnel,
+  events: [Event],
+  others: [Event],
+  last_step: Size,
+  attempt: [Size],
+) {
+  require last_step < events.size and others.size == events.size
+  require others[last_step].at == events[last_step].at
+  require every later in last_step + 1..events.size { others[later] == events[later] }
+  claim if funnel.is_valid(events, last_step, attempt) {
+    funnel.is_valid(others, last_step, attempt)
+      and every position in attempt { position > last_step }
+  }
+}
+
 // Returns a valid attempt that no other goes further than, which is empty if the visitor never
 // entered the funnel. Of several, it's the one that gets there first.
 //
@@ -69,11 +86,16 @@ pub fn Funnel.furthest_attempt(self, history: History, after: Size? = none) -> A
     if @is_valid(history.events, after, other) { other.size <= result.size }
   }
 
+  // The tie-break settles the first step and the last, which are all that a reason depends on.
+  claim @wins_ties(history.events, after, result)
+
   // For each step that's been reached so far, this has the most recent attempt to reach it.
   var latest = List<Attempt>()
   var furthest: Attempt = []
   for position in 0..history.events.size {
     invariant @is_valid(history.events, after, furthest) and furthest.size == latest.size
+
+    invariant @wins_ties(history.events, after, furthest)
 
     // This is why one attempt for each step is enough.
     invariant every step in 0..@steps.size {
@@ -98,6 +120,16 @@ pub fn Funnel.furthest_attempt(self, history: History, after: Size? = none) -> A
   }
 
   furthest
+}
+
+// Says that no valid attempt reaches this one's last step sooner, or with it after a later start.
+spec fn Funnel.wins_ties(self, events: [Event], after: Size?, attempt: [Size]) -> Bool {
+  last = attempt.size - 1
+  every other: Attempt {
+    if @is_valid(events, after, other) and 0 <= last < other.size {
+      other[last] > attempt[last] or (other[last] == attempt[last] and other[0] <= attempt[0])
+    }
+  }
 }
 
 // Says that `latest[step]` is a valid attempt that reaches `step` before position `end`, and that

@@ -1,6 +1,6 @@
 // Why a visitor dropped out of a funnel.
 import json { Json }
-import ./events { Event }
+import ./events { Event, History }
 import ./funnel { Funnel }
 
 pub type DropReason = late | disqualified | skipped | stalled
@@ -29,6 +29,32 @@ pub fn reason_for(funnel: Funnel, events: [Event], attempt: [Size]) -> DropReaso
   }
 
   :stalled
+}
+
+// Nobody is called late who took the next step in time.
+pub proof fn late_is_too_late(funnel: Funnel, history: History, after: Size?) {
+  spec events = history.events
+  spec attempt = funnel.furthest_attempt(history, after)
+  claim if reason_for(funnel, events, attempt) == :late {
+    any position in attempt[attempt.size - 1] + 1..events.size {
+      events[position].kind == funnel.steps[attempt.size].event
+        and funnel.is_overdue(events, attempt, position)
+    }
+  }
+
+  // Otherwise the attempt could have gone further.
+  if 0 < attempt.size < funnel.steps.size {
+    prove every position in attempt[attempt.size - 1] + 1..events.size {
+      if reason_at(funnel, events, attempt, position) == :late
+          and every earlier in attempt[attempt.size - 1] + 1..position {
+            reason_at(funnel, events, attempt, earlier) is none
+          } {
+        funnel.is_overdue(events, attempt, position)
+      }
+    } by {
+      prove not funnel.is_valid(events, after, attempt + [Size(position)])
+    }
+  }
 }
 
 // The first event after the last step that gives a reason decides. If none does, they stalled.
