@@ -1,6 +1,6 @@
 # Signup Funnel Questions
 
-A TCP server that counts ordered steps through made-up visitor histories. It streams partial totals, and returns those who dropped out as group handles for further questions.
+A TCP server that counts ordered steps through made-up visitor histories. It streams partial totals, says why visitors dropped out, and returns them as group handles for further questions.
 
     stet build
     tmp/main --listen 127.0.0.1:7000
@@ -13,19 +13,21 @@ A TCP server that counts ordered steps through made-up visitor histories. It str
 | `--pause` | 0s | A wait between portions, such as `1s`, to follow a call by eye |
 
 ## An example
-How many trial users create a project, invite someone and then pay, all within a week and without canceling? And how many of those who dropped out hit an error, and then contacted support within the hour? This asks the second question while the first is still being answered. Run it in bash:
+How many trial users create a project, invite someone and then pay, all within a week and without canceling? Why did the others drop out? How many of them hit an error after their last step, and then contacted support within the hour? And how many of those who were late went on to pay? This asks the later questions while the first is still being answered. Run it in bash:
 
 ```bash
 exec 3<>/dev/tcp/127.0.0.1/7000
 echo '{"op":"funnel","id":1,"within_seconds":604800,"unless":["cancel_trial"],"steps":[{"event":"start_trial"},{"event":"create_project"},{"event":"invite_teammate"},{"event":"pay"}]}' >&3
 read -r accepted <&3
 group=$(cut -d'"' -f10 <<<"$accepted")  # its "dropped_out"
-echo '{"op":"funnel","id":2,"group":"'$group'","steps":[{"event":"hit_error"},{"event":"contact_support","within_seconds":3600}]}' >&3
-grep -m2 '"done"' <&3
+echo '{"op":"funnel","id":2,"group":"'$group'","after_drop":true,"steps":[{"event":"hit_error"},{"event":"contact_support","within_seconds":3600}]}' >&3
+echo '{"op":"funnel","id":3,"group":"'$group'","reason":"late","after_drop":true,"steps":[{"event":"pay"}]}' >&3
+grep -m3 '"done"' <&3
 ```
 ```json
-{"type":"done","id":1,"searched":1000000,"total":1000000,"steps":[{"event":"start_trial","visitors":599634},{"event":"create_project","visitors":368817,"median_delay_seconds":1990},{"event":"invite_teammate","visitors":187117,"median_delay_seconds":32500},{"event":"pay","visitors":72462,"median_delay_seconds":198000}]}
-{"type":"done","id":2,"searched":527172,"total":527172,"steps":[{"event":"hit_error","visitors":136809},{"event":"contact_support","visitors":4700,"median_delay_seconds":1950}]}
+{"type":"done","id":1,"searched":1000000,"total":1000000,"steps":[{"event":"start_trial","visitors":599634},{"event":"create_project","visitors":368817,"median_delay_seconds":1990,"lost":{"late":24838,"disqualified":40452,"skipped":4880,"stalled":160647}},{"event":"invite_teammate","visitors":187117,"median_delay_seconds":32500,"lost":{"late":21306,"disqualified":22478,"skipped":18132,"stalled":119784}},{"event":"pay","visitors":72462,"median_delay_seconds":198000,"lost":{"late":24896,"disqualified":9096,"skipped":0,"stalled":80663}}]}
+{"type":"done","id":3,"searched":71040,"total":71040,"steps":[{"event":"pay","visitors":46338,"median_delay_seconds":1100000}]}
+{"type":"done","id":2,"searched":527172,"total":527172,"steps":[{"event":"hit_error","visitors":102317,"median_delay_seconds":129000},{"event":"contact_support","visitors":3277,"median_delay_seconds":1910,"lost":{"late":18698,"disqualified":0,"skipped":0,"stalled":80342}}]}
 ```
 
 ## The protocol
@@ -33,8 +35,8 @@ Each line is one JSON object. A request has an `op`, and an integer `id` of your
 
 | `op` | Fields (`?` is optional) | Replies |
 |-|-|-|
-| `funnel` | `steps`, `within_seconds`?, `unless`?, `group`? | `accepted` with its handles, `progress` with the totals so far after each portion, and `done` after the last |
-| `members` | `group`, `limit`? | `accepted`, and then `members` with the group's `total` and a portion of its `visitors`, until `more` is false |
+| `funnel` | `steps`, `within_seconds`?, `unless`?, `group`?, `reason`?, `after_drop`? | `accepted` with its handles, `progress` with the totals so far after each portion, and `done` after the last |
+| `members` | `group`, `reason`?, `limit`? | `accepted`, and then `members` with the group's `total` and a portion of its `visitors`, until `more` is false |
 | `history` | `visitor`, numbered from 0 | `history` with its `events`, each an `event` and the second it happened `at` |
 | `cancel` | the `id` is an unfinished call's | `canceled`, which is that call's last reply |
 | `release` | the `id` is a finished funnel's | `released`, which frees its id and its groups |
@@ -42,6 +44,17 @@ Each line is one JSON object. A request has an `op`, and an integer `id` of your
 **Funnels.** Each step has an `event`: `visit_site`, `view_pricing`, `start_trial`, `create_project`, `invite_teammate`, `hit_error`, `contact_support`, `cancel_trial` or `pay`. `within_seconds` is a time limit, and `unless` lists events that disqualify an attempt from going further. On the funnel, they apply from the first step on. On a step after the first, they apply since the step before. `median_delay_seconds` is also since the step before, and is rounded down to three significant digits.
 
 **Groups.** `accepted` has two kinds of handle. `dropped_out` is those who took the first step but not the last. `stopped_before[n]` is those who took exactly n steps, so `stopped_before[0]` never entered. Any connection can use a handle as a `group` at once. Its call waits until the group is complete, and ends with `failed` and the code `group_canceled` if the group's call is canceled, fails or loses its connection first. A group lasts until it's released, or the connection that made it ends.
+
+**Reasons.** A dropout's *last step* is the last step of the attempt that gives their delays. Their reason comes from the first event after it that fits one of these, and from the first that it fits:
+- `late`: it's the next step's event, which came too late.
+- `disqualified`: it's in the funnel's `unless` or the next step's, and the next step would still have been in time.
+- `skipped`: it's the event of a step beyond the next one.
+
+If none fits, it's `stalled`. Each step after the first has `lost`, which counts by reason those who reached the step before but not this one. A `reason` beside a `group` narrows the group, and its `total`, to those who had that reason in the funnel that made it.
+
+**What they did next.** With `"after_drop":true`, a funnel sees only the events after each member's last step in the funnel that made its `group`. Its first step then has a `median_delay_seconds`, and may have `within_seconds` and `unless`, all since that last step. Its own groups work like any others, to any depth, even after the earlier funnels are released. Without `after_drop`, a funnel searches whole histories.
+
+`reason` and `"after_drop":true` are a `bad_request` with no `group`, or with `stopped_before[0]`. A `null` in either, or `"after_drop":false`, counts as left out.
 
 **Errors** have a `code` and a `message`.
 - `refused` means that the request changed nothing: `bad_request`, `id_in_use`, `too_many_calls`, `server_full`, `unknown_group`, `unknown_visitor`, `nothing_to_cancel` or `nothing_to_release`.

@@ -16,7 +16,7 @@ import ./search { Search }
 import ./trails { Trail }
 
 const max_calls = 64
-const portion_bytes_per_visitor = 150  // The longest funnel takes about 135, and a listing less.
+const portion_bytes_per_visitor = 150  // The longest funnel takes about 145, and a listing less.
 
 pub type PortionSize = Int where 1 <= it <= 100_000
 

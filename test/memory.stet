@@ -4,7 +4,9 @@ import net
 import settings
 import tasks
 import server/listener { Connection }
-import ./support/server { funnel, longest_funnel, receive, with_client, with_server }
+import ./support/server {
+  after_drop, funnel, longest_funnel, receive, trial_funnel, with_client, with_server,
+}
 
 // In a burst, each call is either refused at once or answered in full.
 fn check_short_of_memory(port: net.Port) {
@@ -80,7 +82,16 @@ fn prepare_listing(edit owner: Connection) -> Text? {
   "\{\"op\":\"members\",\"id\":1,\"group\":\"{handle}\"}\n"
 }
 
-type Call = funnel(steps: Size) | listing
+// Finishes a funnel, and returns a request to go on from its dropouts, or none if it's refused.
+fn prepare_follow_up(edit owner: Connection) -> Text? {
+  owner.send(trial_funnel)
+  reply = json.parse(owner.read_line(1 << 20))
+  if reply.at("code").opt_text() == "server_full" { return none }
+  _ = receive(edit owner, "done")
+  after_drop(longest_funnel(1), reply.at("dropped_out").text(), `,"reason":"stalled"`)
+}
+
+type Call = funnel(steps: Size) | trial | follow_up | listing
 
 // This many clients all make this call at once.
 data Load { visitors: Int, portion: Int, clients: Size, call: Call }
@@ -91,6 +102,12 @@ fn run_load(port: net.Port, load: Load, megabytes: Int) -> Size {
   options: List<Text> = ["--visitors", "{load.visitors}", "--portion", "{load.portion}"]
   with_server(port, options, memory: megabytes << 20, () => match load.call {
     :funnel(steps) => answered = burst(port, load.clients, funnel(1, steps))
+    :trial => answered = burst(port, load.clients, trial_funnel)
+    :follow_up => with_client(port, owner => {
+      if prepare_follow_up(edit owner) is some(request) {
+        answered = burst(port, load.clients, request)
+      }
+    })
     :listing => with_client(port, owner => {
       // The server has to hold a portion for each client that isn't reading yet.
       if prepare_listing(edit owner) is some(request) {
@@ -136,6 +153,11 @@ fn check_accepted_calls_finish(port: net.Port) {
       clients: 1,
       call: :funnel(steps),
     })
+  }
+
+  // These fill a group for each reason, and use one.
+  for (visitors, call) in [(2_100_000, Call.trial), (100_000, :follow_up)] {
+    check_at_least_memory(port, Load { visitors, portion: 20_000, clients: 10, call })
   }
 }
 

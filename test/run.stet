@@ -1,29 +1,26 @@
 // Checks the built server on real sockets, as README.md runs it and at its largest sizes.
 import exec
+import json
 import net
 import settings
 import tasks
 import server/listener { Connection }
-import ./support/server { longest_funnel, receive, server_command, with_client, with_server }
+import ./support/server {
+  after_drop, longest_funnel, receive, server_command, trial_funnel, with_client, with_server,
+}
 
-// This is README.md's example, with every option at its default. The second client closes its
-// sending side while its call is still waiting.
+const support_steps =
+  `"steps":[{"event":"hit_error"},{"event":"contact_support","within_seconds":3600}]}` + "\n"
+
+// This is README.md's example, with every option at its default. A second client asks about whole
+// histories too, and closes its sending side while its call is still waiting.
 fn check_example(port: net.Port) {
   with_client(port, owner => {
-    owner.send(
-      `{"op":"funnel","id":1,"within_seconds":604800,"unless":["cancel_trial"],"steps":[`
-        + `{"event":"start_trial"},{"event":"create_project"},{"event":"invite_teammate"},`
-        + `{"event":"pay"}]}`
-        + "\n"
-    )
+    owner.send(trial_funnel)
     handle = "{receive(edit owner, "accepted").at("dropped_out").text()}"
 
     socket = net.connect("127.0.0.1", port)
-    socket.add(
-      "\{\"op\":\"funnel\",\"id\":2,\"group\":\"{handle}\","
-        + `"steps":[{"event":"hit_error"},{"event":"contact_support","within_seconds":3600}]}`
-        + "\n"
-    )
+    socket.add("\{\"op\":\"funnel\",\"id\":2,\"group\":\"{handle}\"," + support_steps)
     Net.shutdown(socket)
     var other = listener.wrap_outgoing(socket.id(), 5m)
     _ = receive(edit other, "accepted")
@@ -47,7 +44,28 @@ fn check_example(port: net.Port) {
         + `{"event":"contact_support","visitors":4700,"median_delay_seconds":1950,`
         + `"lost":{"late":27265,"disqualified":0,"skipped":0,"stalled":104844}}]}`,
     )
+    check_follow_ups(edit owner, handle)
   })
+}
+
+fn check_follow_ups(edit owner: Connection, handle: Str) {
+  support = `{"op":"funnel","id":2,` + support_steps
+  pay = `{"op":"funnel","id":3,"steps":[{"event":"pay"}]}` + "\n"
+  owner.send(after_drop(support, handle) + after_drop(pay, handle, `,"reason":"late"`))
+  for _ in 0..2 { _ = receive(edit owner, "accepted") }
+
+  expect_done(
+    edit owner,
+    `{"type":"done","id":3,"searched":71040,"total":71040,"steps":[`
+      + `{"event":"pay","visitors":46338,"median_delay_seconds":1100000}]}`,
+  )
+  expect_done(
+    edit owner,
+    `{"type":"done","id":2,"searched":527172,"total":527172,"steps":[`
+      + `{"event":"hit_error","visitors":102317,"median_delay_seconds":129000},`
+      + `{"event":"contact_support","visitors":3277,"median_delay_seconds":1910,`
+      + `"lost":{"late":18698,"disqualified":0,"skipped":0,"stalled":80342}}]}`,
+  )
 }
 
 fn expect_done(edit client: Connection, expected: Str) {
@@ -68,14 +86,50 @@ fn check_largest_funnel(port: net.Port) {
     completed = done.at("steps").item(15).at("visitors").int()
     if entered != 10_000_000 { panic("everyone visits the site") }
 
-    var listed = 0
-    loop {
-      portion = receive(edit other, "members")
-      listed += portion.at("visitors").decode<List<Int>>().size
-      if not portion.at("more").bool() { break }
+    if count_listed(edit other) != entered - completed {
+      panic("the group and the totals disagree")
+    }
+  }))
+}
+
+fn count_listed(edit client: Connection) -> Int {
+  var listed = 0
+  loop {
+    portion = receive(edit client, "members")
+    listed += portion.at("visitors").decode<List<Int>>().size
+    if not portion.at("more").bool() { return listed }
+  }
+}
+
+fn count_lost(done: json.Doc, reason: Str) -> Int {
+  var lost = 0
+  for step in 1..4 {
+    lost += done.at("steps").item(step).at("lost").at(reason).int()
+  }
+
+  lost
+}
+
+// The longest funnel goes on from the commonest reason, and asks before its group is known.
+fn check_largest_follow_up(port: net.Port) {
+  with_client(port, owner => with_client(port, other => {
+    owner.send(trial_funnel)
+    handle = "{receive(edit owner, "accepted").at("dropped_out").text()}"
+    other.send(after_drop(longest_funnel(1), handle, `,"reason":"stalled"`))
+    _ = receive(edit other, "accepted")
+
+    done = receive(edit owner, "done")
+    if receive(edit other, "done").at("searched").int() != count_lost(done, "stalled") {
+      panic("the follow-up and the totals disagree")
     }
 
-    if listed != entered - completed { panic("the group and the totals disagree") }
+    for reason in ["late", "disqualified", "skipped", "stalled"] {
+      other.send("\{\"op\":\"members\",\"id\":2,\"group\":\"{handle}\",\"reason\":\"{reason}\"}\n")
+      _ = receive(edit other, "accepted")
+      if count_listed(edit other) != count_lost(done, reason) {
+        panic("a wrong group for {reason}")
+      }
+    }
   }))
 }
 
@@ -104,5 +158,11 @@ fn main() {
   with_server(port, [], memory: 256 << 20, () => check_example(port))
   with_server(port, [], memory: 64 << 20, () => check_port_taken(port))
   with_server(port, ["--visitors", "10000000"], memory: 256 << 20, () => check_largest_funnel(port))
+  with_server(
+    port,
+    ["--visitors", "10000000"],
+    memory: 256 << 20,
+    () => check_largest_follow_up(port),
+  )
   with_server(port, ["--visitors", "30000"], memory: 2 << 30, () => check_many_clients(port))
 }

@@ -47,4 +47,15 @@ pub fn funnel(id: Int, steps: Size) -> Text {
   "\{\"op\":\"funnel\",\"id\":{id},\"steps\":[{visits}]}\n"
 }
 
+// The brief's question. Some drop out of it for each reason.
+pub const trial_funnel = `{"op":"funnel","id":1,"within_seconds":604800,"unless":["cancel_trial"],`
+  + `"steps":[{"event":"start_trial"},{"event":"create_project"},{"event":"invite_teammate"},`
+  + `{"event":"pay"}]}`
+  + "\n"
+
+// Adds a group to a funnel's request, and asks what its members did after their last step.
+pub fn after_drop(request: Str, handle: Str, more: Str = "") -> Text {
+  "\{\"group\":\"{handle}\",\"after_drop\":true{more},{request[1..]}"
+}
+
 pub fn longest_funnel(id: Int) -> Text { funnel(id, 16) }
