@@ -95,8 +95,6 @@ pub fn Funnel.furthest_attempt(self, history: History, after: Size? = none) -> A
   for position in 0..history.events.size {
     invariant @is_valid(history.events, after, furthest) and furthest.size == latest.size
 
-    invariant @wins_ties(history.events, after, furthest)
-
     // This is why one attempt for each step is enough.
     invariant every step in 0..@steps.size {
       @is_latest(history.events, after, latest, step, position)

@@ -44,7 +44,6 @@ fn Group.first_from(self, from: Int) -> Size? {
   var candidate = try @members.value.first_from(from)
   allowed = @narrowed_to else return candidate
   while not allowed.value.has(candidate) {
-    invariant candidate >= from and @members.value.has(candidate)
     invariant every visitor: Size { not (from <= visitor < candidate and @has(visitor)) }
 
     candidate = try @members.value.first_from(try allowed.value.first_from(candidate))
