@@ -36,7 +36,8 @@
 - A funnel or a listing is refused with `server_full` unless there's memory for it and for all unfinished calls. A connection with such calls needs room for a portion, which is 3 MB by default, so a smaller `--portion` lets more of them in.
 
 ## Limits
-- Anyone who can reach the port may ask, since the data is made up. There's no quota of memory, so one connection's funnels can get everyone else refused. With 256 MB, about 20 long ones do.
+- Anyone who can reach the port may ask, since the data is made up. There's no quota of memory, so one connection's funnels can get everyone else refused. With 256 MB, about 18 long ones do, or 2 at 10 million visitors.
+- A question with `after_drop` goes through each earlier funnel of its chain again, so it takes longer for each member the deeper it is.
 - Only a connection's own requests keep it open, so a call that takes over an hour loses its groups as soon as it's done.
 - A client that closes its connection while it waits is taken for one that has closed only its sending side, until the server next writes to it. So calls that wait for its groups only fail after the group that it was waiting for is complete.
 - A slow reader holds up other people's calls that wait for its groups, for as long as it reads a little each minute.

@@ -66,16 +66,22 @@ A request has at most 16 KB, a funnel 16 steps, and a connection 64 calls, count
 Each proof is about the calls of a function that return. None says that a call is ever answered, or that the server can't panic.
 
 **Counting**
-- The attempt found for a visitor is valid: its steps are in order, in time and not disqualified, and no event satisfies two of them. No valid attempt goes further.
+- The attempt found for a visitor is valid: its steps are in order, in time and not disqualified, and no event satisfies two of them. No valid attempt goes further, gets as far sooner, or gets there with the same event after a later start. Which steps it takes in between, if there's a choice, is only tested.
 - After every portion, a search has counted each member of its group so far exactly once, by that attempt, and nobody else.
 - A turn takes a search through a whole portion, or all that's left. Its `progress` or `done` reply has that search's events, counts and `searched` as the portion leaves them, and that's the search that's queued for another turn. No step has more visitors than the one before.
-- A step's median delay is the rounded median, over exactly those who reached it, of the time since that attempt's previous step. Which of several equal attempts is used is only tested.
+- A step's median delay is the rounded median, over exactly those who reached it, of the time since that attempt's previous step. With `after_drop`, the first step's is since their last step.
 - A search's groups hold exactly those who dropped out there. They leave the search only once it has gone through its whole group, and a call says `done` just when they've been handed in.
+
+**Reasons, and what they did next**
+- Every dropout has one reason, by the rule above, and nobody else has any. Someone who's `late` did take the next step's event after time had run out.
+- In every total, even a partial one, each step after the first has `lost`. It counts that step's dropouts by their reasons, and adds up to the visitors of the step before, less its own.
+- A group narrowed to a reason holds exactly those of the group who were counted under it.
+- With `after_drop`, each member is searched from the last step of the attempt that counted them in the funnel that made the group. No event at or before it satisfies a step or disqualifies an attempt. Without `after_drop`, the whole history is searched.
 
 **Asking and waiting**
 - Each connection is handed the seed, visitors, portion and pause that the server was started with. That it goes on to use them is only tested.
-- A funnel is taken on with the steps, time limit, disqualifying events and group that its parsed request has. Its handles are the ones that were promised to that call, and the nth of `stopped_before` names depth n.
-- A handle gives members only once its funnel's groups have been handed in, and then gives the group at its depth.
+- A funnel is taken on with the steps, time limit, disqualifying events, group, `reason` and `after_drop` that its parsed request has, and a listing with its group and `reason`. Its handles are the ones that were promised to that call, and the nth of `stopped_before` names depth n.
+- A handle gives members only once its funnel's groups have been handed in, and then gives the group at its depth, narrowed to any reason that was asked for.
 - When groups are handed in or canceled, or their connection is cleaned up, each open connection that's listed as waiting is left a notice. Handing in or canceling loses no earlier notice.
 - Canceling a call never ends a wait that another call needs, and ending a wait leaves every other its place or its notice. Taking a connection's notices touches nobody else's.
 - Acting on a notice ends the waits for that funnel's groups, and no others. If they're complete, each call begins its own question on the whole of its own group. If they're canceled, exactly those calls fail, and each withdraws its own groups in turn.
@@ -86,10 +92,11 @@ Each proof is about the calls of a function that return. None says that a call i
 ## What's only tested
 - **That the steps of a wait join up:** a connection is woken, acts on each notice and gives every call its turns, and is cleaned up when it's lost. So "none is left waiting" is tested, and not proved, and so is that a canceled wait leaves no notice behind. src/session.tests runs three connections in generated orders against a plain list of calls, and src/main.tests runs the whole server.
 - **That the handles in `accepted` lead to that call's groups.** Whole answers are compared with src/plain.tests, which tries every attempt and shares no logic with the search.
-- A reply's `total`, listing members, which refusal a request gets, and the unpredictability of handles.
+- A reply's `total`, narrowed or not, listing members, which refusal a request gets, and the unpredictability of handles.
 - Reading requests and spelling replies, the limits and timeouts, and shutdown. test/run.stet runs the example above and the largest sizes on the built server.
 - The room that's kept in memory, which is an estimate. test/memory.stet finds the least memory that accepts each kind of call, and checks that every accepted call is then answered in full.
+- That a chain of `after_drop` funnels stops taking more memory once it's deeper than any history is long.
 - The made-up histories. The proofs hold for whatever those are.
 
 ## What's checked at run time
-A request's fields are checked as it's read. Indexes, sums, a token being new and a handle fitting its funnel are proved or else checked where they're used, and a check that fails ends only that connection.
+A request's fields are checked as it's read. Indexes, sums, a token being new, a handle fitting its funnel, and `stopped_before[0]` having no `reason` or `after_drop` are proved or else checked where they're used, and a check that fails ends only that connection.

@@ -11,6 +11,7 @@ pub type Trail = List<Frozen<Funnel>>
 // no such step.
 pub fn last_step(trail: [Frozen<Funnel>], history: History) -> Size? {
   claim terminates
+  claim if trail.is_empty() { result is none }
 
   latest = try trail.last()
 
