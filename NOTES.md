@@ -1,7 +1,7 @@
 # Notes
 
 ## Open questions
-- **May `members` have `"after_drop":false` or `null`?** Those count as left out in a `funnel`. Here `members` has no such field, so it's refused whatever its value.
+- **With both `from` and `after_drop`, what about a member whose last step is at or after `from`?** The ticket says that the funnel sees every event from that second on, but rule 11 hides those up to the last step. Rule 11 is kept, so the funnel sees only what both allow. The first step's delay and time limit still count from `from`, as the ticket says, so that limit can run out before the member's last step. Should they count from the later of the two instead? None of the ticket's cases has such a member.
 
 ## Rules that must always hold
 1. A visitor counts once, by their furthest valid attempt.
@@ -15,17 +15,20 @@
 9. Every dropout has exactly one reason. In every total, even a partial one, a step's `lost` adds up to the visitors of the step before, less its own.
 10. A group narrowed to a reason holds exactly the visitors who were counted under it.
 11. With `after_drop`, no event at or before a member's last step ever satisfies a step or disqualifies an attempt.
+12. With `from`, no event before that second ever satisfies a step or disqualifies an attempt.
 
 ## Other rules
 - A time limit includes its last second, and events in the same second count in the order that the history lists them.
 - An event that's in `unless` doesn't disqualify an attempt that uses it as a step.
-- A disqualifying event stops an attempt from going further, and doesn't erase the steps before it. So someone who creates a project, cancels and then pays counts as having created a project. It has no effect before an attempt's first step, unless that step lists it under `after_drop`, or after the funnel's last.
+- A disqualifying event stops an attempt from going further, and doesn't erase the steps before it. So someone who creates a project, cancels and then pays counts as having created a project. It has no effect before an attempt's first step, unless that step lists it under `from` or `after_drop`, or after the funnel's last.
 - Someone who never took the first step didn't drop out, and has no reason. They're in a group of their own.
 - Of attempts that go equally far, the one that gets there first gives the delays, the last step and the reason. Of those that end on the same event, it's the one whose earlier steps are latest.
 - An event only gives the reason `disqualified` if it's within both the funnel's time limit and the next step's. A later one may still give `skipped`.
 - With `after_drop`, a member's last step is the one in the funnel that made the group, however that funnel was asked. A first step never has `lost`.
+- An event in the very second of `from` can be the first step, or be in that step's `unless` and keep the visitor from entering.
+- `members` refuses `from` and `after_drop` whatever their values, even `null` or `false`.
 - A `reason` or `after_drop` that's out of place is a `bad_request`, even if the group is unknown or the id is in use.
-- The first step has no median delay without `after_drop`, and nor does a step that nobody reached. Of two middle delays, the median is the shorter.
+- The first step has no median delay without `from` or `after_drop`, and nor does a step that nobody reached. Of two middle delays, the median is the shorter.
 - A group lasts until the connection that made it releases it or ends. Nothing is saved.
 - Releasing a finished group doesn't affect calls that were already accepted.
 - A connection's running calls take turns, a portion each. Requests that have arrived go first, but at most 100 lines are read between turns. Under `--pause`, its next request is read when the pause ends.
