@@ -3,18 +3,23 @@ import json { Json }
 import ./events { Event, EventKind, History, Seconds }
 
 // The time limit and the disqualifying events apply between the previous step and this one. For a
-// first step, that's the earlier funnel's step that the search begins after.
+// first step, that's the funnel's `from`, or else the earlier funnel's step that it begins after.
 pub data Step { event: EventKind, within_seconds: Seconds? = none, unless: List<EventKind> = [] }
 pub Step is Json
 
 // The time limit and the disqualifying events apply from an attempt's first step to its last.
-pub data Funnel { steps: List<Step>, within_seconds: Seconds? = none, unless: List<EventKind> = [] }
+pub data Funnel {
+  steps: List<Step>,
+  within_seconds: Seconds? = none,
+  unless: List<EventKind> = [],
+  from: Seconds? = none,  // The funnel sees no event before this second.
+}
 
 // The positions in a history of the events that satisfy a funnel's first few steps.
 pub type Attempt = List<Size>
 
 // Defines a valid attempt. Its positions only rise, so one event never satisfies two steps. With
-// `after`, it has to begin after the event at that position.
+// `after`, it has to begin after the event at that position, whatever the funnel's `from` is.
 pub spec fn Funnel.is_valid(self, events: [Event], after: Size?, attempt: [Size]) -> Bool {
   attempt.size <= @steps.size
     and (attempt.is_empty() or @may_begin(events, after, attempt[0]))
@@ -30,11 +35,26 @@ pub spec fn Funnel.is_valid(self, events: [Event], after: Size?, attempt: [Size]
 
 // The funnel's own time limit and disqualifying events don't apply yet.
 spec fn Funnel.may_begin(self, events: [Event], after: Size?, to: Int) -> Bool {
-  from = after else return true
+  if @from is none and after is none { return true }
   @steps.size > 0
-    and from < to < events.size
-    and not exceeds(events[to].at - events[from].at, @steps[0].within_seconds)
-    and every between in from + 1..to { not @steps[0].unless.has(events[between].kind) }
+    and @sees(events, after, to)
+    and not exceeds(events[to].at - @origin(events, after), @steps[0].within_seconds)
+    and every earlier in 0..to {
+      not (@sees(events, after, earlier) and @steps[0].unless.has(events[earlier].kind))
+    }
+}
+
+spec fn Funnel.sees(self, events: [Event], after: Size?, position: Int) -> Bool {
+  0 <= position < events.size
+    and not (after is some(last_step) and position <= last_step)
+    and not (@from is some(date) and events[position].at < date)
+}
+
+// The second that a first step's delay and time limit count from.
+pub spec fn Funnel.origin(self, events: [Event], after: Size?) -> Int {
+  if @from is some(date) { return date }
+  last_step = after else return 0
+  events.get(last_step)?.at else 0
 }
 
 spec fn Funnel.may_follow(self, events: [Event], step: Int, from: Int, to: Int) -> Bool {
@@ -188,11 +208,18 @@ fn Funnel.attempt_ending_at(
 // Returns whether the event at `position` comes late enough and soon enough to be the first step,
 // with nothing before it that the step rules out.
 fn Funnel.can_begin(self, events: [Event], after: Size?, position: Size) -> Bool {
-  previous = after else return true
+  start = @start_time(events, after) else return true
+  first = if after is some(previous) { previous + 1 } else { 0 }
   step = @steps[0]
-  previous < position
-    and is_within(step.within_seconds, events[previous], events[position])
-    and not events[previous + 1..position].any(event => step.unless.has(event.kind))
+  first <= position
+    and start <= events[position].at
+    and is_within(step.within_seconds, start, events[position])
+    and not events[first..position].any(event => start <= event.at and step.unless.has(event.kind))
+}
+
+// Returns the second that the first step counts from, or none in a search of a whole history.
+pub fn Funnel.start_time(self, events: [Event], after: Size?) -> Seconds? {
+  @from else events[try after].at
 }
 
 // Returns whether the event at `position` comes in time to be the attempt's next step, with nothing
@@ -206,8 +233,8 @@ fn Funnel.can_extend(self, events: [Event], attempt: [Size], position: Size) -> 
 
 // Returns whether the attempt's next step would be in time if it came with this event.
 pub fn Funnel.is_in_time(self, events: [Event], attempt: [Size], event: Event) -> Bool {
-  is_within(@within_seconds, events[attempt[0]], event)
-    and is_within(@steps[attempt.size].within_seconds, events[attempt[attempt.size - 1]], event)
+  is_within(@within_seconds, events[attempt[0]].at, event)
+    and is_within(@steps[attempt.size].within_seconds, events[attempt[attempt.size - 1]].at, event)
 }
 
 // Returns whether this event ends an attempt that has begun, and has yet to take `next`.
@@ -215,6 +242,6 @@ pub fn Funnel.disqualifies(self, next: Step, event: Event) -> Bool {
   @unless.has(event.kind) or next.unless.has(event.kind)
 }
 
-fn is_within(limit: Seconds?, from: Event, to: Event) -> Bool {
-  if limit is some(most) { to.at - from.at <= most } else { true }
+fn is_within(limit: Seconds?, since: Seconds, event: Event) -> Bool {
+  if limit is some(most) { event.at - since <= most } else { true }
 }

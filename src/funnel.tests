@@ -113,6 +113,44 @@ test "the funnel's own conditions apply only from its first step" {
   expect funnel.on("c0 i1 x2 p3", after: 0) == [1]
 }
 
+test "a search from a date sees all of that second, and nothing before it" {
+  funnel = Funnel { steps: [invite, pay], from: 5 }
+  expect funnel.on("") == []
+  expect funnel.on("i4 p6") == []
+  expect funnel.on("i4 i5 p5") == [1, 2]
+  expect funnel.on("i0 p1 i9") == [2]
+  expect Funnel { ..funnel, from: 0 }.on("i0 p0") == [0, 1]
+  expect Funnel { ..funnel, from: Int.max_value() }.on("i0 p9") == []
+}
+
+const soon_invite = Step { ..invite, within_seconds: 10, unless: [:cancel_trial] }
+
+test "a first step's conditions apply since the date" {
+  funnel = Funnel { steps: [soon_invite, pay], from: 5 }
+  expect funnel.on("c0 i15 p99") == [1, 2]
+  expect funnel.on("c9 i16 p99") == []
+  expect funnel.on("x4 i5 x5 p6") == [1, 3]
+  expect funnel.on("x5 i5") == []
+  expect funnel.on("i5 i16 p17") == [0, 2]
+}
+
+test "the funnel's own conditions don't apply since the date" {
+  funnel = Funnel { steps: [invite, pay], within_seconds: 10, unless: [:cancel_trial], from: 5 }
+  expect funnel.on("x6 i50 p60") == [1, 2]
+  expect funnel.on("i50 p61") == [0]
+  expect funnel.on("i5 x6 p7") == [0]
+}
+
+test "a search from a date and after a step sees only what both allow" {
+  funnel = Funnel { steps: [soon_invite], from: 5 }
+  expect funnel.on("c0 i1 x4 i15", after: 0) == [3]
+  expect funnel.on("i5 x6 c7 i7", after: 2) == [3]
+  expect funnel.on("i5 i5", after: 1) == []
+
+  // The time limit counts from the date, even if the step came later.
+  expect funnel.on("c9 i16", after: 0) == []
+}
+
 fn Funnel.why(self, words: Str) -> DropReason? {
   reason_for(self, history_of(words).events, @on(words))
 }
@@ -171,6 +209,7 @@ test "the search agrees with trying every attempt" (
   steps: [DrawnStep; 4],
   limit: Short?,
   unless: Kind?,
+  date: Short,
   drawn: [(Kind, Short); 14],
 ) {
   funnel = Funnel {
@@ -187,10 +226,14 @@ test "the search agrees with trying every attempt" (
   for (kind, gap) in drawn { history.add(EventKind.all[kind], gap) }
 
   afters: List<Size?> = [none, 0, 3, 8, 13]
-  for after in afters {
-    attempt = funnel.furthest_attempt(history, after)
-    expect plain.best_attempt(funnel, history.events, after) == attempt
-    expect plain.reason_of(funnel, history.events, attempt)
-      == reason_for(funnel, history.events, attempt)
+  dates: List<Seconds?> = [none, date, history.events[5].at, history.events[5].at + 1]
+  for from in dates {
+    question = Funnel { ..funnel, from }
+    for after in afters {
+      attempt = question.furthest_attempt(history, after)
+      expect plain.best_attempt(question, history.events, after) == attempt
+      expect plain.reason_of(question, history.events, attempt)
+        == reason_for(question, history.events, attempt)
+    }
   }
 }

@@ -12,14 +12,21 @@ fn attempts_from(funnel: Funnel, events: [Event], after: Size?, taken: Attempt) 
   step = funnel.steps.get(taken.size) else return found
   for position, event in events {
     if event.kind != step.event { continue }
+    if funnel.from is some(date) and event.at < date { continue }
+    if after is some(dropped) and position <= dropped { continue }
     if taken.last() is some(last) {
       if position <= last { continue }
       if funnel.within_seconds is some(most) and event.at > events[taken[0]].at + most { continue }
       if step.within_seconds is some(most) and event.at > events[last].at + most { continue }
       barred = funnel.unless + step.unless
       if events[last + 1..position].any(between => barred.has(between.kind)) { continue }
+    } else if funnel.from is some(date) {
+      if step.within_seconds is some(most) and event.at - most > date { continue }
+      since_drop = events[(after.map(dropped => dropped + 1) else 0)..position]
+      if since_drop.any(between => between.at >= date and step.unless.has(between.kind)) {
+        continue
+      }
     } else if after is some(dropped) {
-      if position <= dropped { continue }
       if step.within_seconds is some(most) and event.at > events[dropped].at + most { continue }
       if events[dropped + 1..position].any(between => step.unless.has(between.kind)) { continue }
     }

@@ -112,7 +112,7 @@ fn World.start(
     call.visitors = plain.everyone(source)
   }
 
-  request: Request = if question is some(Funnel { steps, within_seconds, unless }) {
+  request: Request = if question is some(Funnel { steps, within_seconds, unless, .. }) {
     :funnel(FunnelRequest { id, group, reason, after_drop, steps, within_seconds, unless })
   } else {
     :members(MembersRequest { id, group: group else panic("a listing has a group"), reason })
