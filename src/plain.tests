@@ -67,14 +67,14 @@ pub fn reason_of(funnel: Funnel, events: [Event], attempt: Attempt) -> DropReaso
 // For a question with `after_drop`, the position of each visitor's last step in the earlier funnel.
 pub type LastSteps = Map<Size, Size>
 
-data Outcome { dropped_at: Seconds?, times: List<Seconds>, last_step: Size?, reason: DropReason? }
+data Outcome { since: Seconds?, times: List<Seconds>, last_step: Size?, reason: DropReason? }
 
 fn outcome_of(source: Dataset, funnel: Funnel, visitor: Size, after: LastSteps?) -> Outcome {
   events = source.history(visitor).events
   dropped: Size? = after.map(positions => positions.get(visitor) else panic("they took no step"))
   attempt = best_attempt(funnel, events, dropped)
   Outcome {
-    dropped_at: dropped.map(position => events[position].at),
+    since: funnel.from else dropped.map(position => events[position].at),
     last_step: attempt.last(),
     times: attempt.map(position => events[position].at),
     reason: reason_of(funnel, events, attempt),
@@ -117,9 +117,7 @@ pub fn totals(
       median_delay_seconds: if step > 0 {
         median(reached.map(times => times[step] - times[step - 1]))
       } else {
-        median(
-          outcomes.filter_map(outcome => (try outcome.times.first()) - (try outcome.dropped_at))
-        )
+        median(outcomes.filter_map(outcome => (try outcome.times.first()) - (try outcome.since)))
       },
       lost: if step > 0 { count_reasons(stopped) } else { none },
     }

@@ -13,12 +13,12 @@ import ./trails { Trail, last_step }
 pub type Search {
   pub readonly source: Dataset,
   pub readonly question: Funnel,
-  // The search goes on from each member's last step in this. If it's empty, it sees whole
-  // histories.
+  // The search goes on from each member's last step in this. If it's empty, only the question's
+  // `from` hides any of a history.
   pub readonly trail: Trail,
   pub readonly scan: Scan,
   tally: Tally,
-  delays: List<Delays>,  // One for each step. With no trail, the first step's stays empty.
+  delays: List<Delays>,  // One for each step. With no start, the first step's stays empty.
   // For each visitor who's been counted, when they took their steps.
   times: ProofOnly<List<List<Seconds>>> = proof_only([]),
 }
@@ -41,15 +41,19 @@ pub type Search {
   claim every at, entry in @tally.counted {
     @times[at] == follow(@question, @trail, @source.history(entry.visitor)).times
   }
-  claim every step, seen in @delays { seen.added == delays_before(step, @trail, @times) }
+  claim every step, seen in @delays { seen.added == delays_before(step, @has_start(), @times) }
 
-// A first step has a delay only if there's an earlier step to count it from.
-spec fn has_delay(step: Int, trail: Trail, times: [Seconds]) -> Bool {
-  0 <= step < times.size and (step > 0 or not trail.is_empty())
+// A first step has a delay only if there's a date or an earlier step to count it from.
+spec fn Search.has_start(self) -> Bool { @question.from is not none or not @trail.is_empty() }
+
+spec fn has_delay(step: Int, has_start: Bool, times: [Seconds]) -> Bool {
+  0 <= step < times.size and (step > 0 or has_start)
 }
 
-spec fn delays_before(step: Int, trail: Trail, attempts: [List<Seconds>]) -> [Int] {
-  attempts.filter(times => has_delay(step, trail, times)).map(times => delay_before(step, times))
+spec fn delays_before(step: Int, has_start: Bool, attempts: [List<Seconds>]) -> [Int] {
+  attempts
+    .filter(times => has_delay(step, has_start, times))
+    .map(times => delay_before(step, times))
 }
 
 spec fn delay_before(step: Int, times: [Seconds]) -> Int {
@@ -100,6 +104,7 @@ pub fn Search.advance(edit self, portion_size: Size) fails Interrupted {
     () => Frozen.of(visitors.map(visitor => follow(question, trail, source.history(visitor))))
   ) else fail Interrupted {}
 
+  has_start = question.from is not none or not trail.is_empty()
   prove every at in 0..visitors.size { visitors.has(visitors[at]) }
   prove every visitor in visitors { @scan.next <= visitor < scan.next }
   for at, journey in found.value {
@@ -111,7 +116,9 @@ pub fn Search.advance(edit self, portion_size: Size) fails Interrupted {
       @times[index] == follow(@question, @trail, @source.history(entry.visitor)).times
     }
 
-    invariant every step, seen in @delays { seen.added == delays_before(step, @trail, @times) }
+    invariant every step, seen in @delays {
+      seen.added == delays_before(step, @has_start(), @times)
+    }
 
     invariant every visitor: Size {
       @tally.counted.any(entry => entry.visitor == visitor)
@@ -121,11 +128,11 @@ pub fn Search.advance(edit self, portion_size: Size) fails Interrupted {
     prove journey == follow(@question, @trail, @source.history(visitors[at]))
     times = journey.times
     @tally.add(visitors[at], times.size, journey.reason)
-    add_delays(edit @delays, @trail, times)
+    add_delays(edit @delays, has_start, times)
     prove every step in 0..@delays.size {
-      delays_before(step, @trail, @times + [times])
-        == delays_before(step, @trail, @times)
-          + if has_delay(step, @trail, times) { [delay_before(step, times)] } else { [] }
+      delays_before(step, @has_start(), @times + [times])
+        == delays_before(step, @has_start(), @times)
+          + if has_delay(step, @has_start(), times) { [delay_before(step, times)] } else { [] }
     }
 
     @times = proof_only(@times + [times])
@@ -134,20 +141,21 @@ pub fn Search.advance(edit self, portion_size: Size) fails Interrupted {
   @scan = scan
 }
 
-fn add_delays(edit by_step: [Delays], trail: Trail, times: [Seconds]) {
+fn add_delays(edit by_step: [Delays], has_start: Bool, times: [Seconds]) {
   require times.size <= by_step.size
   claim every step, seen in by_step {
     seen.added
       == (old by_step)[step].added
-        + if has_delay(step, trail, times) { [delay_before(step, times)] } else { [] }
+        + if has_delay(step, has_start, times) { [delay_before(step, times)] } else { [] }
   }
 
-  if not trail.is_empty() and times.first() is some(first) { by_step[0].add(first) }
+  if has_start and times.first() is some(first) { by_step[0].add(first) }
   for step in 1..times.size { by_step[step].add(times[step] - times[step - 1]) }
 }
 
 // When each step of a visitor's furthest attempt was taken, and why they dropped out, if they did.
-// Times count from their last step in the trail, or with no trail, from when the records begin.
+// Times count from the question's `from`, or else from their last step in the trail, or else from
+// when the records begin.
 data Journey { times: List<Seconds>, reason: DropReason? }
 
 fn follow(question: Funnel, trail: Trail, history: History) -> Journey {
@@ -155,15 +163,13 @@ fn follow(question: Funnel, trail: Trail, history: History) -> Journey {
   spec furthest = question.furthest_attempt(history, dropped)
   claim result.times.size == furthest.size
   claim every step, position in furthest {
-    result.times[step]
-      == history.events[position].at
-        - if dropped is some(last) { history.events[last].at } else { 0 }
+    result.times[step] == history.events[position].at - question.origin(history.events, dropped)
   }
 
   claim result.reason == reason_for(question, history.events, furthest)
 
   after = last_step(trail, history)
-  start = if after is some(position) { history.events[position].at } else { 0 }
+  start = question.start_time(history.events, after) else 0
   attempt = question.furthest_attempt(history, after)
   Journey {
     times: attempt.map(position => history.events[position].at - start),
@@ -182,7 +188,7 @@ pub fn Search.totals(self) -> List<StepTotal> {
   }
 
   claim every step, total in result {
-    is_median(total.median_delay_seconds, delays_before(step, @trail, @times))
+    is_median(total.median_delay_seconds, delays_before(step, @has_start(), @times))
   }
 
   // No step has more visitors than the one before, or than were searched.

@@ -11,11 +11,12 @@ test "after each portion, the totals are those of the visitors searched so far" 
   source = Dataset { seed: 3, visitors: 200 }
   everyone = plain.everyone(source)
   portion_size = each(7, 200, 1000)
-  var search = Search(source, signup, Group.everyone(source.visitors)), searched = 0
+  question = each(signup, Funnel { ..signup, from: 0 }, Funnel { ..signup, from: 3_000_000 })
+  var search = Search(source, question, Group.everyone(source.visitors)), searched = 0
   while not search.scan.is_finished() {
     search.advance(portion_size)
     searched = min(searched + portion_size, source.visitors)
-    expect search.totals() == plain.totals(source, signup, everyone[..searched])
+    expect search.totals() == plain.totals(source, question, everyone[..searched])
   }
 
   expect searched == source.visitors and search.tally.reached[2] > 0
@@ -82,7 +83,17 @@ fn finished_search(source: Dataset, question: Funnel, group: Group, trail: Trail
 }
 
 // Nearly everyone drops out of these, so a chain of them still has visitors at its end.
-data Link { first: DrawnStep, second: DrawnStep?, limit: Limit?, unless: Kind?, is_fresh: Bool }
+data Link {
+  first: DrawnStep,
+  second: DrawnStep?,
+  limit: Limit?,
+  unless: Kind?,
+  from_week: Week?,
+  is_fresh: Bool,
+}
+
+// Visitors arrive over 13 weeks, so these dates fall before some last steps and after others.
+type Week = Int where 0 <= it <= 9
 
 fn Link.question(self) -> Funnel {
   drawn: List<DrawnStep> = if @second is some(step) { [@first, step] } else { [@first] }
@@ -94,6 +105,7 @@ fn Link.question(self) -> Funnel {
     }) + [Step { event: :pay }],
     within_seconds: @limit.map(seconds_of),
     unless: events_of(@unless),
+    from: if @from_week is some(week) { week * 604_800 } else { none },
   }
 }
 

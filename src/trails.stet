@@ -3,8 +3,8 @@
 import ./events { History }
 import ./funnel { Funnel }
 
-// The funnels that led to a group. The first searched whole histories, and each of the others went
-// on from the last step of the one before. They're kept here even after their calls are released.
+// The funnels that led to a group. Each after the first went on from the last step of the one
+// before, and has only its own `from`. They're kept here even after their calls are released.
 pub type Trail = List<Frozen<Funnel>>
 
 // Returns the position of a member's last step in the trail's last funnel. With no funnels, there's
