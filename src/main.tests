@@ -736,3 +736,120 @@ test "a misplaced reason or after_drop is refused without waiting for the group"
     expect send("ann", cancel(1)) + receive("ann") is [.., :canceled(_)]
   })
 }
+
+fn from_second(date: Int) -> Text { ",\"from\":{date}" }
+
+// Funnel A, for those who start a trial in the week that begins at its `from`.
+const a_in_a_week = `"within_seconds":604800,"unless":["cancel_trial"],"steps":[`
+  + `{"event":"start_trial","within_seconds":604799},`
+  + `{"event":"create_project"},{"event":"invite_teammate"},{"event":"pay"}]`
+
+fn funnel_w() -> Text { funnel_request(1, a_in_a_week + from_second(2_419_200)) }
+
+fn medians_of(totals: Totals) -> List<Seconds?> {
+  totals.steps.map(step => step.median_delay_seconds)
+}
+
+test "a funnel from a date counts only what happened since" with scenarios {
+  with_owners_server(() => {
+    [_, :progress(first), _, :done(last)] =
+      call("ann", funnel_request(1, funnel_a + from_second(3_888_000))) else panic("wrong replies")
+    expect counts_of(first) == [643, 405, 211, 90]
+    expect last.total == 6000 and counts_of(last) == [1960, 1212, 618, 242]
+    expect medians_of(last) == [2_110_000, 2010, 30_600, 181_000]
+    expect losses_of(last) == "- 99/128/20/501 72/75/59/388 79/25/0/272"
+  })
+}
+
+test "a date may be 0 or far in the future, and null counts as left out" with scenarios {
+  with_owners_server(() => {
+    undated = call("ann", funnel_request(1, funnel_a))
+    expect call("bob", funnel_request(1, funnel_a + `,"from":null`))[1..] == undated[1..]
+
+    var expected = last_totals(undated)
+    expected.steps[0].median_delay_seconds = 4_210_000
+    expect last_totals(call("cy", funnel_request(1, funnel_a + from_second(0)))) == expected
+
+    for id, date in [1_000_000_000_000, Int.max_value()] {
+      future = last_totals(call("di", funnel_request(id, funnel_a + from_second(date))))
+      expect future.total == 6000 and counts_of(future) == [0, 0, 0, 0]
+      expect medians_of(future) == [none, none, none, none]
+    }
+  })
+}
+
+test "a date and a limit on the first step pick one week's entrants" with scenarios {
+  with_owners_server(() => {
+    replies = call("ann", funnel_w())
+    expect counts_of(last_totals(replies)) == [306, 181, 90, 28]
+    expect medians_of(last_totals(replies)) == [305_000, 1870, 31_000, 166_000]
+
+    w = handles_in(replies)
+    expect first_five(w.stopped_before[0], "").0 == 5694
+    expect first_five(w.dropped_out, "") == (278, [3, 19, 25, 37, 82])
+    expect first_five(w.dropped_out, because("late")) == (50, [37, 115, 399, 469, 638])
+  })
+}
+
+test "a date includes its own second, and a limit since then includes its last" with scenarios {
+  with_owners_server(() => {
+    at_once = one_step("start_trial", `,"within_seconds":0`)
+    expect count_one_step(at_once + from_second(2_643_754)) == (6000, 1, 0)
+    expect count_one_step(at_once + from_second(2_643_755)) == (6000, 0, none)
+    expect count_one_step(at_once + from_second(2_643_753)) == (6000, 0, none)
+
+    in_a_second = one_step("start_trial", `,"within_seconds":1`)
+    expect count_one_step(in_a_second + from_second(2_643_753)) == (6000, 1, 1)
+  })
+}
+
+test "a group can be asked what it did in the week after a date" with scenarios {
+  with_owners_server(() => {
+    campaign = among(finish_a().dropped_out) + from_second(3_888_000)
+    week = `,"within_seconds":604800`
+    expect count_one_step(one_step("pay", week) + campaign) == (3174, 32, 294_000)
+    expect count_one_step(one_step("pay", week + `,"unless":["visit_site"]`) + campaign)
+      == (3174, 20, 253_000)
+  })
+}
+
+test "a question about a funnel's group doesn't inherit its date" with scenarios {
+  with_owners_server(() => {
+    visit = one_step("visit_site") + among(handles_in(call("ann", funnel_w())).dropped_out)
+    expect count_one_step(visit) == (278, 278, none)
+    expect count_one_step(visit + after_drop) == (278, 125, 160_000)
+  })
+}
+
+test "a date works with a reason and after_drop, even if it's asked early" with scenarios {
+  with_owners_server(() => {
+    pay = one_step("pay") + among(start("ann", funnel_w())) + because("late") + after_drop
+    expect count_one_step(pay + from_second(3_888_000)) == (50, 13, 262_000)
+    expect count_one_step(pay) == (50, 33, 930_000)
+  })
+}
+
+test "an earlier date doesn't bring back what after_drop hides" with scenarios {
+  with_owners_server(() => {
+    trial_again = one_step("start_trial") + among(finish_a().stopped_before[1]) + from_second(0)
+    expect count_one_step(trial_again).1 == 1384
+    expect count_one_step(trial_again + after_drop).1 == 94
+  })
+}
+
+test "a date that's malformed, missing or on a listing is refused" with scenarios {
+  with_owners_server(() => {
+    a = finish_a()
+    requests: List<Text> = [
+      funnel_request(2, funnel_a + from_second(-1)),
+      funnel_request(2, funnel_a + `,"from":1.5`),
+      funnel_request(2, funnel_a + `,"from":"monday"`),
+      funnel_request(2, a_in_a_week + `,"from":null`),
+      members(2, a.dropped_out, from_second(0)),
+      members(2, a.dropped_out, `,"after_drop":false`),
+    ]
+    for request in requests {
+      expect outline(send("bob", request)) == "refused 2 bad_request"
+    }
+  })
+}

@@ -39,13 +39,14 @@ pub data FunnelRequest {
   group: Handle? = none,  // Without one, the question is about everyone.
   reason: DropReason? = none,
   after_drop: Bool? = none,
+  from: Seconds? = none,
   steps: Steps,
   within_seconds: Seconds? = none,
   unless: List<EventKind> = [],
 }
 
 pub fn FunnelRequest.question(self) -> Funnel {
-  Funnel { steps: @steps, within_seconds: @within_seconds, unless: @unless }
+  Funnel { steps: @steps, within_seconds: @within_seconds, unless: @unless, from: @from }
 }
 
 pub fn FunnelRequest.about(self) -> Selection? {
@@ -133,7 +134,8 @@ fn FunnelRequest.misplaced_field(self) -> Text? {
   }
 
   first = @steps[0]
-  if @after_drop != true and (first.within_seconds is not none or not first.unless.is_empty()) {
+  has_start = @from is not none or @after_drop == true
+  if not has_start and (first.within_seconds is not none or not first.unless.is_empty()) {
     return `"steps": can't begin with a step that has within_seconds or unless`
   }
 

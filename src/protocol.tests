@@ -4,7 +4,7 @@ fn funnel_with(fields: Str) -> Request { parse_request("\{\"op\":\"funnel\",\"id
 
 test "every part of a funnel is read" {
   :funnel(request) = funnel_with(
-    `"within_seconds":9,"unless":["hit_error"],"steps":[{"event":"start_trial"},`
+    `"from":4,"within_seconds":9,"unless":["hit_error"],"steps":[{"event":"start_trial"},`
       + `{"event":"pay","within_seconds":5,"unless":["cancel_trial"]}]`
   ) else panic("not a funnel")
   expect request.question() == Funnel {
@@ -14,6 +14,7 @@ test "every part of a funnel is read" {
     ],
     within_seconds: 9,
     unless: [:hit_error],
+    from: 4,
   }
 }
 
@@ -35,6 +36,12 @@ test "a funnel that makes no sense is refused" {
     `"steps":[{"event":"pay","within_seconds":1}],"group":"9f","reason":"late"`,
     `"steps":[{"event":"pay","within_seconds":1}],"group":"9f","after_drop":false`,
     `"steps":[{"event":"pay","unless":["hit_error"]}],"group":"9f","after_drop":null`,
+    `"steps":[{"event":"pay"}],"from":"5"`,
+    `"steps":[{"event":"pay"}],"from":false`,
+    `"steps":[{"event":"pay"}],"from":5,"after_drop":true`,
+    `"steps":[{"event":"pay"}],"from":5,"group":"9f.0","reason":"late"`,
+    `"steps":[{"event":"pay","unless":["hit_error"]}],"from":null`,
+    `"steps":[{"event":"pay","from":5}]`,
   )
   expect funnel_with(fields) fails Problem { id: some(7), code: :bad_request, .. }
 }
@@ -48,6 +55,9 @@ test "a listing that makes no sense is refused" {
     `"group":"9f.0","reason":"late"`,
     `"group":"9f","after_drop":true`,
     `"group":"9f","after_drop":false`,
+    `"group":"9f","after_drop":null`,
+    `"group":"9f","from":0`,
+    `"group":"9f","from":null`,
   )
   expect members_with(fields) fails Problem { id: some(7), code: :bad_request, .. }
 }
@@ -66,6 +76,13 @@ test "an after_drop that's null or false counts as left out" {
     funnel_with(fields),
   ) else panic("not a funnel")
   expect given.about() == left_out.about()
+}
+
+test "any date lets a first step have conditions, with any group" {
+  first = `"steps":[{"event":"pay","within_seconds":1,"unless":["hit_error"]}]`
+  date = each(0, Int.max_value())
+  group = each("null", `"9f"`, `"9f.0"`)
+  expect funnel_with("{first},\"from\":{date},\"group\":{group}") is :funnel(_)
 }
 
 test "a funnel has at most 16 steps" {

@@ -105,6 +105,7 @@ fn Session.start_funnel(edit self, request: FunnelRequest) -> Reply fails Reason
       and asked.steps == request.steps
       and asked.within_seconds == request.within_seconds
       and asked.unless == request.unless
+      and asked.from == request.from
   }
 
   // Each handle in the reply names its own depth.

@@ -11,10 +11,12 @@ const questions: List<Funnel> = [
   Funnel { steps: [Step { event: :visit_site }, Step { event: :pay }] },
   Funnel { steps: [Step { event: :start_trial }, Step { event: :pay }], within_seconds: 604_800 },
   Funnel { steps: [Step { event: :visit_site }, Step { event: :view_pricing }], unless: [:pay] },
+  Funnel { steps: [Step { event: :visit_site }, Step { event: :pay }], from: 3_000_000 },
 ]
 
-// With only three connections, ids and questions, steps often meet.
+// With only three connections and ids, and four questions, steps often meet.
 type Few = Int where 0 <= it <= 2
+type Asked = Int where 0 <= it <= 3
 
 // One of the handles of a recent funnel, where a depth of 2 is one that it doesn't have.
 data Pick { funnels_back: Few, depth: Few? }
@@ -23,10 +25,10 @@ data Pick { funnels_back: Few, depth: Few? }
 data FollowUp { reason: DropReason? = none, after_drop: Bool = false }
 
 type Action =
-  | ask(id: Few, question: Few)
-  | ask_about(id: Few, question: Few, group: Pick)
+  | ask(id: Few, question: Asked)
+  | ask_about(id: Few, question: Asked, group: Pick)
   | list(id: Few, group: Pick)
-  | follow_up(id: Few, question: Few?, group: Pick, how: FollowUp)
+  | follow_up(id: Few, question: Asked?, group: Pick, how: FollowUp)
   | cancel(id: Few)
   | release(id: Few)
   | take_turn
@@ -112,8 +114,8 @@ fn World.start(
     call.visitors = plain.everyone(source)
   }
 
-  request: Request = if question is some(Funnel { steps, within_seconds, unless, .. }) {
-    :funnel(FunnelRequest { id, group, reason, after_drop, steps, within_seconds, unless })
+  request: Request = if question is some(Funnel { steps, within_seconds, unless, from }) {
+    :funnel(FunnelRequest { id, group, reason, after_drop, from, steps, within_seconds, unless })
   } else {
     :members(MembersRequest { id, group: group else panic("a listing has a group"), reason })
   }
@@ -242,7 +244,7 @@ test "sessions agree with a plain list of calls, and leave none waiting" (
 
 test "the questions have different groups" {
   groups = questions.map(question => plain.dropouts(source, question, plain.everyone(source), none))
-  expect Set.of(groups).size == 3 and groups.all(group => not group.is_empty())
+  expect Set.of(groups).size == 4 and groups.all(group => not group.is_empty())
   expect groups.any(group => group.size > portion_size)
 }
 
