@@ -95,6 +95,26 @@ pub proof fn earlier_events_never_matter(
   }
 }
 
+// Nothing that happened before a funnel's date satisfies a step, or disqualifies an attempt.
+pub proof fn events_before_the_date_never_matter(
+  funnel: Funnel,
+  date: Seconds,
+  history: History,
+  other: History,
+  after: Size?,
+  attempt: [Size],
+) {
+  require funnel.from == date and other.events.size == history.events.size
+  require every position, event in history.events {
+    if event.at < date { other.events[position].at < date } else { other.events[position] == event }
+  }
+
+  claim if funnel.is_valid(history.events, after, attempt) {
+    funnel.is_valid(other.events, after, attempt)
+      and every position in attempt { history.events[position].at >= date }
+  }
+}
+
 // Returns a valid attempt that no other goes further than, which is empty if the visitor never
 // entered the funnel. Of several, it's the one that gets there first.
 //
@@ -208,11 +228,11 @@ fn Funnel.attempt_ending_at(
 // Returns whether the event at `position` comes late enough and soon enough to be the first step,
 // with nothing before it that the step rules out.
 fn Funnel.can_begin(self, events: [Event], after: Size?, position: Size) -> Bool {
-  start = @start_time(events, after) else return true
   first = if after is some(previous) { previous + 1 } else { 0 }
+  if position < first { return false }
+  start = @start_time(events, after) else return true
   step = @steps[0]
-  first <= position
-    and start <= events[position].at
+  start <= events[position].at
     and is_within(step.within_seconds, start, events[position])
     and not events[first..position].any(event => start <= event.at and step.unless.has(event.kind))
 }
