@@ -35,7 +35,7 @@ Each line is one JSON object. A request has an `op`, and an integer `id` of your
 
 | `op` | Fields (`?` is optional) | Replies |
 |-|-|-|
-| `funnel` | `steps`, `within_seconds`?, `unless`?, `group`?, `reason`?, `after_drop`? | `accepted` with its handles, `progress` with the totals so far after each portion, and `done` after the last |
+| `funnel` | `steps`, `within_seconds`?, `unless`?, `from`?, `group`?, `reason`?, `after_drop`? | `accepted` with its handles, `progress` with the totals so far after each portion, and `done` after the last |
 | `members` | `group`, `reason`?, `limit`? | `accepted`, and then `members` with the group's `total` and a portion of its `visitors`, until `more` is false |
 | `history` | `visitor`, numbered from 0 | `history` with its `events`, each an `event` and the second it happened `at` |
 | `cancel` | the `id` is an unfinished call's | `canceled`, which is that call's last reply |
@@ -52,9 +52,23 @@ Each line is one JSON object. A request has an `op`, and an integer `id` of your
 
 If none fits, it's `stalled`. Each step after the first has `lost`, which counts by reason those who reached the step before but not this one. A `reason` beside a `group` narrows the group, and its `total`, to those who had that reason in the funnel that made it.
 
-**What they did next.** With `"after_drop":true`, a funnel sees only the events after each member's last step in the funnel that made its `group`. Its first step then has a `median_delay_seconds`, and may have `within_seconds` and `unless`, all since that last step. Its own groups work like any others, to any depth, even after the earlier funnels are released. Without `after_drop`, a funnel searches whole histories.
+**What they did next.** With `"after_drop":true`, a funnel sees only the events after each member's last step in the funnel that made its `group`. Its first step then has a `median_delay_seconds`, and may have `within_seconds` and `unless`, all since that last step. Its own groups work like any others, to any depth, even after the earlier funnels are released. Without `after_drop` or `from`, a funnel searches whole histories.
 
 `reason` and `"after_drop":true` are a `bad_request` with no `group`, or with `stopped_before[0]`. A `null` in either, or `"after_drop":false`, counts as left out.
+
+**From a date.** `from` is a whole second, counted as `at` is in a `history`. The funnel sees the events at or after it, and none before. Its first step then has a `median_delay_seconds`, and may have `within_seconds` and `unless`, all since `from`. The funnel's own limit and `unless` still apply from its first step on. So a limit of 604799 on the first step picks one week's entrants, whose later steps may fall after that week. This asks who paid in the week after a campaign went out on day 45:
+
+```json
+{"op":"funnel","id":4,"from":3888000,"steps":[{"event":"pay","within_seconds":604799}]}
+```
+```json
+{"type":"done","id":4,"searched":1000000,"total":1000000,"steps":[{"event":"pay","visitors":12381,"median_delay_seconds":306000}]}
+```
+
+- It works with or without `group`, `reason` and `after_drop`. `total` doesn't change, and anyone who doesn't enter is in `stopped_before[0]`.
+- With `after_drop` too, the funnel sees only the events that are both at or after `from` and after the member's last step. The first step's delay and time limit count from `from`, even if that last step came later.
+- A question about the funnel's groups doesn't inherit `from`. With `after_drop`, it goes on from this funnel's last step.
+- 0 is a date like any other, and `null` counts as left out. A `from` that's negative, a fraction or text is a `bad_request`.
 
 **Errors** have a `code` and a `message`.
 - `refused` means that the request changed nothing: `bad_request`, `id_in_use`, `too_many_calls`, `server_full`, `unknown_group`, `unknown_visitor`, `nothing_to_cancel` or `nothing_to_release`.
@@ -69,18 +83,22 @@ Each proof is about the calls of a function that return. None says that a call i
 - The attempt found for a visitor is valid: its steps are in order, in time and not disqualified, and no event satisfies two of them. No valid attempt goes further, gets as far sooner, or gets there with the same event after a later start. Which steps it takes in between, if there's a choice, is only tested.
 - After every portion, a search has counted each member of its group so far exactly once, by that attempt, and nobody else.
 - A turn takes a search through a whole portion, or all that's left. Its `progress` or `done` reply has that search's events, counts and `searched` as the portion leaves them, and that's the search that's queued for another turn. No step has more visitors than the one before.
-- A step's median delay is the rounded median, over exactly those who reached it, of the time since that attempt's previous step. With `after_drop`, the first step's is since their last step.
+- A step's median delay is the rounded median, over exactly those who reached it, of the time since that attempt's previous step. The first step's is since `from`, or else with `after_drop` since their last step.
 - A search's groups hold exactly those who dropped out there. They leave the search only once it has gone through its whole group, and a call says `done` just when they've been handed in.
 
 **Reasons, and what they did next**
 - Every dropout has one reason, by the rule above, and nobody else has any. Someone who's `late` did take the next step's event after time had run out.
 - In every total, even a partial one, each step after the first has `lost`. It counts that step's dropouts by their reasons, and adds up to the visitors of the step before, less its own.
 - A group narrowed to a reason holds exactly those of the group who were counted under it.
-- With `after_drop`, each member is searched from the last step of the attempt that counted them in the funnel that made the group. No event at or before it satisfies a step or disqualifies an attempt. Without `after_drop`, the whole history is searched.
+- With `after_drop`, each member is searched from the last step of the attempt that counted them in the funnel that made the group. No event at or before it satisfies a step or disqualifies an attempt. Without `after_drop` or `from`, the whole history is searched.
+
+**From a date**
+- With `from`, no event before that second satisfies a step or disqualifies an attempt. Every other event is searched, unless `after_drop` hides it.
+- The first step's time limit and disqualifying events apply since `from`.
 
 **Asking and waiting**
 - Each connection is handed the seed, visitors, portion and pause that the server was started with. That it goes on to use them is only tested.
-- A funnel is taken on with the steps, time limit, disqualifying events, group, `reason` and `after_drop` that its parsed request has, and a listing with its group and `reason`. Its handles are the ones that were promised to that call, and the nth of `stopped_before` names depth n.
+- A funnel is taken on with the steps, time limit, disqualifying events, `from`, group, `reason` and `after_drop` that its parsed request has, and a listing with its group and `reason`. Its handles are the ones that were promised to that call, and the nth of `stopped_before` names depth n.
 - A handle gives members only once its funnel's groups have been handed in, and then gives the group at its depth, narrowed to any reason that was asked for.
 - When groups are handed in or canceled, or their connection is cleaned up, each open connection that's listed as waiting is left a notice. Handing in or canceling loses no earlier notice.
 - Canceling a call never ends a wait that another call needs, and ending a wait leaves every other its place or its notice. Taking a connection's notices touches nobody else's.
@@ -93,7 +111,7 @@ Each proof is about the calls of a function that return. None says that a call i
 - **That the steps of a wait join up:** a connection is woken, acts on each notice and gives every call its turns, and is cleaned up when it's lost. So "none is left waiting" is tested, and not proved, and so is that a canceled wait leaves no notice behind. src/session.tests runs three connections in generated orders against a plain list of calls, and src/main.tests runs the whole server.
 - **That the handles in `accepted` lead to that call's groups.** Whole answers are compared with src/plain.tests, which tries every attempt and shares no logic with the search.
 - A reply's `total`, narrowed or not, listing members, which refusal a request gets, and the unpredictability of handles.
-- Reading requests and spelling replies, the limits and timeouts, and shutdown. test/run.stet runs the example above and the largest sizes on the built server.
+- Reading requests and spelling replies, the limits and timeouts, and shutdown. test/run.stet runs the examples above and the largest sizes on the built server.
 - The room that's kept in memory, which is an estimate. test/memory.stet finds the least memory that accepts each kind of call, and checks that every accepted call is then answered in full.
 - That a chain of `after_drop` funnels stops taking more memory once it's deeper than any history is long.
 - The made-up histories. The proofs hold for whatever those are.

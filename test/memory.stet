@@ -5,7 +5,7 @@ import settings
 import tasks
 import server/listener { Connection }
 import ./support/server {
-  after_drop, funnel, longest_funnel, receive, trial_funnel, with_client, with_server,
+  after_drop, from_second, funnel, longest_funnel, receive, trial_funnel, with_client, with_server,
 }
 
 // In a burst, each call is either refused at once or answered in full.
@@ -91,7 +91,7 @@ fn prepare_follow_up(edit owner: Connection) -> Text? {
   after_drop(longest_funnel(1), reply.at("dropped_out").text(), `,"reason":"stalled"`)
 }
 
-type Call = funnel(steps: Size) | trial | follow_up | listing
+type Call = funnel(steps: Size) | trial | dated | follow_up | listing
 
 // This many clients all make this call at once.
 data Load { visitors: Int, portion: Int, clients: Size, call: Call }
@@ -103,6 +103,7 @@ fn run_load(port: net.Port, load: Load, megabytes: Int) -> Size {
   with_server(port, options, memory: megabytes << 20, () => match load.call {
     :funnel(steps) => answered = burst(port, load.clients, funnel(1, steps))
     :trial => answered = burst(port, load.clients, trial_funnel)
+    :dated => answered = burst(port, load.clients, from_second(funnel(1, 1), 0))
     :follow_up => with_client(port, owner => {
       if prepare_follow_up(edit owner) is some(request) {
         answered = burst(port, load.clients, request)
@@ -159,6 +160,14 @@ fn check_accepted_calls_finish(port: net.Port) {
   for (visitors, call) in [(2_100_000, Call.trial), (100_000, :follow_up)] {
     check_at_least_memory(port, Load { visitors, portion: 20_000, clients: 10, call })
   }
+
+  // This one's first step counts delays too, which spread over months.
+  check_at_least_memory(port, Load {
+    visitors: 100_000,
+    portion: 20_000,
+    clients: 100,
+    call: :dated,
+  })
 }
 
 fn main() {

@@ -6,7 +6,8 @@ import settings
 import tasks
 import server/listener { Connection }
 import ./support/server {
-  after_drop, longest_funnel, receive, server_command, trial_funnel, with_client, with_server,
+  after_drop, from_second, longest_funnel, receive, server_command, trial_funnel, with_client,
+  with_server,
 }
 
 const support_steps =
@@ -45,6 +46,7 @@ fn check_example(port: net.Port) {
         + `"lost":{"late":27265,"disqualified":0,"skipped":0,"stalled":104844}}]}`,
     )
     check_follow_ups(edit owner, handle)
+    check_dated_example(edit owner)
   })
 }
 
@@ -65,6 +67,19 @@ fn check_follow_ups(edit owner: Connection, handle: Str) {
       + `{"event":"hit_error","visitors":102317,"median_delay_seconds":129000},`
       + `{"event":"contact_support","visitors":3277,"median_delay_seconds":1910,`
       + `"lost":{"late":18698,"disqualified":0,"skipped":0,"stalled":80342}}]}`,
+  )
+}
+
+// This is README.md's question from a date.
+fn check_dated_example(edit client: Connection) {
+  client.send(
+    `{"op":"funnel","id":4,"from":3888000,"steps":[{"event":"pay","within_seconds":604799}]}` + "\n"
+  )
+  _ = receive(edit client, "accepted")
+  expect_done(
+    edit client,
+    `{"type":"done","id":4,"searched":1000000,"total":1000000,"steps":[`
+      + `{"event":"pay","visitors":12381,"median_delay_seconds":306000}]}`,
   )
 }
 
@@ -133,6 +148,22 @@ fn check_largest_follow_up(port: net.Port) {
   }))
 }
 
+// The longest funnel begins partway through the records, and those who never enter it are listed.
+fn check_largest_dated_funnel(port: net.Port) {
+  with_client(port, client => {
+    client.send(from_second(longest_funnel(1), 3_888_000))
+    outsiders = "{receive(edit client, "accepted").at("stopped_before").item(0).text()}"
+    entered = receive(edit client, "done").at("steps").item(0).at("visitors").int()
+    if not (0 < entered < 10_000_000) { panic("some visit after that date, and some don't") }
+
+    client.send("\{\"op\":\"members\",\"id\":2,\"group\":\"{outsiders}\"}\n")
+    _ = receive(edit client, "accepted")
+    if count_listed(edit client) != 10_000_000 - entered {
+      panic("the group and the totals disagree")
+    }
+  })
+}
+
 // Each client closes its sending side at once, as one at the end of a pipe does.
 fn check_many_clients(port: net.Port) {
   answers = tasks.map_index(100, _ => {
@@ -163,6 +194,12 @@ fn main() {
     ["--visitors", "10000000"],
     memory: 256 << 20,
     () => check_largest_follow_up(port),
+  )
+  with_server(
+    port,
+    ["--visitors", "10000000"],
+    memory: 256 << 20,
+    () => check_largest_dated_funnel(port),
   )
   with_server(port, ["--visitors", "30000"], memory: 2 << 30, () => check_many_clients(port))
 }

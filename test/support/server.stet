@@ -58,4 +58,6 @@ pub fn after_drop(request: Str, handle: Str, more: Str = "") -> Text {
   "\{\"group\":\"{handle}\",\"after_drop\":true{more},{request[1..]}"
 }
 
+pub fn from_second(request: Str, date: Int) -> Text { "\{\"from\":{date},{request[1..]}" }
+
 pub fn longest_funnel(id: Int) -> Text { funnel(id, 16) }
