@@ -77,39 +77,44 @@ If none fits, it's `stalled`. Each step after the first has `lost`, which counts
 A request has at most 16 KB, a funnel 16 steps, and a connection 64 calls, counting finished funnels that it hasn't released.
 
 ## What's proved
-Each proof is about the calls of a function that return. None says that a call is ever answered, or that the server can't panic.
+The proofs cover the code that searches, counts and keeps track of groups. **Carrying a request to that code, and its answer back to the client, is only tested.** No proof says that a call is ever answered, or that the server can't panic.
 
 **Counting**
-- The attempt found for a visitor is valid: its steps are in order, in time and not disqualified, and no event satisfies two of them. No valid attempt goes further, gets as far sooner, or gets there with the same event after a later start. Which steps it takes in between, if there's a choice, is only tested.
-- After every portion, a search has counted each member of its group so far exactly once, by that attempt, and nobody else.
-- A turn takes a search through a whole portion, or all that's left. Its `progress` or `done` reply has that search's events, counts and `searched` as the portion leaves them, and that's the search that's queued for another turn. No step has more visitors than the one before.
-- A step's median delay is the rounded median, over exactly those who reached it, of the time since that attempt's previous step. The first step's is since `from`, or else with `after_drop` since their last step.
-- A search's groups hold exactly those who dropped out there. They leave the search only once it has gone through its whole group, and a call says `done` just when they've been handed in.
+- A visitor's attempt is valid: its steps are in order, in time and not disqualified, and no event satisfies two of them.
+- No valid attempt goes further. Of those that go as far, the one that finishes first is used, and then the one that starts last. If that still leaves a choice of steps in between, the choice is only tested, and it can affect the median delays.
+- Every total, even a partial one, counts each member searched so far exactly once, by that attempt, and nobody else. No step has more visitors than the one before.
+- Each `progress` or `done` has its own call's counts and `searched`, after one more portion or all that was left.
+- A step's median delay is the rounded median, over exactly those who reached it, of the time since their previous step. The first step's is since `from`, or else with `after_drop` since their last step.
+- A funnel's groups hold exactly those who dropped out there. They're ready only when the whole search is over, which is when the call is `done`.
 
-**Reasons, and what they did next**
+**Reasons**
 - Every dropout has one reason, by the rule above, and nobody else has any. Someone who's `late` did take the next step's event after time had run out.
 - In every total, even a partial one, each step after the first has `lost`. It counts that step's dropouts by their reasons, and adds up to the visitors of the step before, less its own.
 - A group narrowed to a reason holds exactly those of the group who were counted under it.
-- With `after_drop`, each member is searched from the last step of the attempt that counted them in the funnel that made the group. No event at or before it satisfies a step or disqualifies an attempt. Without `after_drop` or `from`, the whole history is searched.
 
-**From a date**
-- With `from`, no event before that second satisfies a step or disqualifies an attempt. Every other event is searched, unless `after_drop` hides it.
-- The first step's time limit and disqualifying events apply since `from`.
+**Which events a funnel sees**
+- With `after_drop`, it doesn't see a member's last step in the funnel that made the group, or any event before it.
+- With `from`, it doesn't see any event before that second.
+- It sees every other event. One that it doesn't see never satisfies a step or disqualifies an attempt.
+- With `from`, the first step's time limit counts from that second, and its `unless` applies to the events that the funnel sees.
 
 **Asking and waiting**
-- Each connection is handed the seed, visitors, portion and pause that the server was started with. That it goes on to use them is only tested.
-- A funnel is taken on with the steps, time limit, disqualifying events, `from`, group, `reason` and `after_drop` that its parsed request has, and a listing with its group and `reason`. Its handles are the ones that were promised to that call, and the nth of `stopped_before` names depth n.
-- A handle gives members only once its funnel's groups have been handed in, and then gives the group at its depth, narrowed to any reason that was asked for.
-- When groups are handed in or canceled, or their connection is cleaned up, each open connection that's listed as waiting is left a notice. Handing in or canceling loses no earlier notice.
-- Canceling a call never ends a wait that another call needs, and ending a wait leaves every other its place or its notice. Taking a connection's notices touches nobody else's.
-- Acting on a notice ends the waits for that funnel's groups, and no others. If they're complete, each call begins its own question on the whole of its own group. If they're canceled, exactly those calls fail, and each withdraws its own groups in turn.
+- A funnel searches with the steps, time limits, `unless`, `from`, `group`, `reason` and `after_drop` that it was given. A listing uses the `group` and `reason` that it was given.
+- A call never starts on part of a group. It starts on the whole of the group that its handle names, narrowed to any `reason`.
+- When a group is finished or canceled, or its connection is cleaned up, a notice is left for every open connection that's on its waiting list. Finishing or canceling a group loses no earlier notice.
+- When a connection acts on a notice, all of its calls that wait for that funnel start, or all fail if the funnel was canceled. Its other calls go on waiting. A call that fails cancels its own groups in turn.
+- Canceling one waiting call doesn't take away another's place on a waiting list, or its notice.
 
 **Ownership**
-- Connections have different ids, and a funnel's groups belong to one call of one connection. A request can withdraw only the groups of the call that it names, on its own connection. Cleaning up a connection removes its groups, and no others.
+- A funnel's groups belong to one call of one connection.
+- A `cancel` or `release` can remove only the groups of the call that it names, on its own connection. Cleaning up a connection removes all of its groups, and no others.
+- The server tells connections apart by number, and never gives two open ones the same. That each goes on using its own number, even when it's cleaned up, is only tested.
 
 ## What's only tested
-- **That the steps of a wait join up:** a connection is woken, acts on each notice and gives every call its turns, and is cleaned up when it's lost. So "none is left waiting" is tested, and not proved, and so is that a canceled wait leaves no notice behind. src/session.tests runs three connections in generated orders against a plain list of calls, and src/main.tests runs the whole server.
+- **That no call is left waiting.** That takes waking a connection, acting on each notice, giving every call its turns, and cleaning up a lost connection. src/session.tests runs three connections in generated orders against a plain list of calls, and src/main.tests runs the whole server.
+- **That `cancel` and `release` take effect,** and that a canceled wait leaves no notice behind.
 - **That the handles in `accepted` lead to that call's groups.** Whole answers are compared with src/plain.tests, which tries every attempt and shares no logic with the search.
+- That searches use the server's `--seed`, `--visitors`, `--portion` and `--pause`. It's proved only that each connection is handed them.
 - A reply's `total`, narrowed or not, listing members, which refusal a request gets, and the unpredictability of handles.
 - Reading requests and spelling replies, the limits and timeouts, and shutdown. test/run.stet runs the examples above and the largest sizes on the built server.
 - The room that's kept in memory, which is an estimate. test/memory.stet finds the least memory that accepts each kind of call, and checks that every accepted call is then answered in full.
