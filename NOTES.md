@@ -1,7 +1,7 @@
 # Notes
 
 ## Open questions
-- **With both `from` and `after_drop`, what about a member whose last step is at or after `from`?** The ticket says that the funnel sees every event from that second on, but rule 11 hides those up to the last step. Rule 11 is kept, so the funnel sees only what both allow. The first step's delay and time limit still count from `from`, as the ticket says, so that limit can run out before the member's last step. Should they count from the later of the two instead? None of the ticket's cases has such a member.
+None.
 
 ## Rules that must always hold
 1. A visitor counts once, by their furthest valid attempt.
@@ -26,6 +26,7 @@
 - An event only gives the reason `disqualified` if it's within both the funnel's time limit and the next step's. A later one may still give `skipped`.
 - With `after_drop`, a member's last step is the one in the funnel that made the group, however that funnel was asked. A first step never has `lost`.
 - An event in the very second of `from` can be the first step, or be in that step's `unless` and keep the visitor from entering.
+- With both `from` and `after_drop`, the first step's delay and time limit count from `from`, which makes them a week of the calendar. So that limit can run out before a member's last step.
 - `members` refuses `from` and `after_drop` whatever their values, even `null` or `false`.
 - A `reason` or `after_drop` that's out of place is a `bad_request`, even if the group is unknown or the id is in use.
 - The first step has no median delay without `from` or `after_drop`, and nor does a step that nobody reached. Of two middle delays, the median is the shorter.

@@ -837,6 +837,14 @@ test "an earlier date doesn't bring back what after_drop hides" with scenarios {
   })
 }
 
+test "with after_drop too, a first step's limit counts from the date" with scenarios {
+  with_owners_server(() => {
+    visit = one_step("visit_site", `,"within_seconds":604800`) + among(finish_a().dropped_out)
+    expect count_one_step(visit + after_drop).1 == 1198
+    expect count_one_step(visit + after_drop + from_second(0)).1 == 36
+  })
+}
+
 test "a date that's malformed, missing or on a listing is refused" with scenarios {
   with_owners_server(() => {
     a = finish_a()
