@@ -861,3 +861,20 @@ test "a date that's malformed, missing or on a listing is refused" with scenario
     }
   })
 }
+
+const byte_order_mark: [u8] = [0xEF, 0xBB, 0xBF]
+
+test "a request after a byte order mark is refused, and ends the connection" with scenarios {
+  with_owners_server(() => {
+    request = each(funnel_request(1, one_step("pay")), `{"op":"history","id":1,"visitor":0}`)
+    received = write_bytes_until("ann", concat([byte_order_mark, request, "\n"]), 20s, _ => false)
+    expect outline(replies_in(received)) == "refused 1 bad_request" and received.is_closed()
+  })
+}
+
+test "a request after spaces is answered, and the connection stays open" with scenarios {
+  with_owners_server(() => {
+    expect counts_of(last_totals(call("ann", "  " + funnel_request(1, one_step("pay"))))) == [927]
+    expect outline(send("ann", release(1))) == "released 1"
+  })
+}
