@@ -878,3 +878,29 @@ test "a request after spaces is answered, and the connection stays open" with sc
     expect outline(send("ann", release(1))) == "released 1"
   })
 }
+
+test "whatever comes before a request, it's never carried out if it ends the connection"
+    with scenarios {
+  with_server(pause: "0s", () => {
+    handle = start("owner", signup(1))
+    request = each(
+      signup(1),
+      members(1, handle),
+      `{"op":"history","id":1,"visitor":0}`,
+      cancel(1),
+      release(1),
+    )
+
+    // These are each single byte, and the characters that some readers take for nothing.
+    prefixes = List.filled_by(256, byte => List.filled(1, u8(byte)))
+      + ["\u{feff}", " \u{feff}", "\u{feff} ", "\u{a0}", "\u{200b}"].map(text => copy text.bytes)
+    for prefix in prefixes {
+      received = write_bytes("ann", concat([prefix, request, "\n"]), 1s)
+      if received.is_closed() {
+        expect replies_in(received) is [:refused(Problem { code: :bad_request, .. })]
+      }
+
+      close("ann")
+    }
+  })
+}

@@ -103,8 +103,14 @@ pub fn Reason.problem(self, id: CallId?) -> Problem {
   Problem { id, code: self, message: @message }
 }
 
+// A mistake in a request is forgiven, but this client may be speaking some other protocol.
+pub fn ends_connection(line: [u8]) -> Bool { not line.trim_start().starts_with("\{") }
+
 // Unknown fields are refused, since ignoring a misspelled time limit would give a wrong count.
 pub fn parse_request(line: [u8]) -> Request fails Problem {
+  // A line that ends its connection is never a request, whatever the decoder makes of it.
+  claim if succeeds { not ends_connection(line) }
+
   request = json.decode_strict<Request>(line) catch e {
     id = json.try_decode<CallRef>(line.utf8_lossy())?.id
     fail Problem { id, code: :bad_request, message: e.public_message() }

@@ -49,9 +49,7 @@ pub fn handle_connection(edit connection: Connection, settings: Settings) {
     lines_since_turn += 1
     if line.trim().is_empty() { continue }
     connection.send(answer(edit calls, line).line())
-
-    // A mistake in a request is forgiven, but this client may be speaking some other protocol.
-    if not line.trim_start().starts_with("\{") { return }
+    if protocol.ends_connection(line) { return }
   }
 }
 
