@@ -16,6 +16,7 @@ None.
 10. A group narrowed to a reason holds exactly the visitors who were counted under it.
 11. With `after_drop`, no event at or before a member's last step ever satisfies a step or disqualifies an attempt.
 12. With `from`, no event before that second ever satisfies a step or disqualifies an attempt.
+13. A line that ends its connection is never carried out.
 
 ## Other rules
 - A time limit includes its last second, and events in the same second count in the order that the history lists them.
@@ -36,7 +37,7 @@ None.
 - A client that reads slowly holds up its own calls. After a minute without reading what's sent, it's dropped.
 - A client that closes only its sending side still gets its answers. A last request with no newline is ignored.
 - A connection with no unfinished call is closed an hour after its last request. One that stops partway through a request gets a minute.
-- Blank lines are ignored, and unknown fields are refused. A `group`, `within_seconds` or `limit` of `null` counts as left out. A line that doesn't begin with `{` is refused, and ends the connection.
+- Blank lines are ignored, and unknown fields are refused. A `group`, `within_seconds` or `limit` of `null` counts as left out. A line that doesn't begin with `{`, after any blank space, is refused and ends the connection. A byte order mark isn't blank space.
 - A funnel or a listing is refused with `server_full` unless there's memory for it and for all unfinished calls. A connection with such calls needs room for a portion, which is 3 MB by default, so a smaller `--portion` lets more of them in.
 
 ## Limits

@@ -116,6 +116,9 @@ pub fn parse_request(line: [u8]) -> Request fails Problem {
     fail Problem { id, code: :bad_request, message: e.public_message() }
   }
 
+  // The decoder skips a byte order mark.
+  if ends_connection(line) { fail Reason.bad_request.problem(request.id()) }
+
   if request.misplaced_field() is some(message) {
     fail Problem { id: request.id(), code: :bad_request, message }
   }
