@@ -904,3 +904,19 @@ test "whatever comes before a request, it's never carried out if it ends the con
     }
   })
 }
+
+test "a line that ends the connection doesn't cut off an earlier call" with scenarios {
+  with_server(() => {
+    expect ask("ann", "{signup(1)}\nHELO there\n{cancel(1)}")
+      == "accepted 1, refused bad_request, progress 1, progress 1, done 1"
+    expect write_bytes("ann", "", 1s).is_closed()
+  })
+}
+
+test "a stray space doesn't cut off a call that waits for over a minute" with scenarios {
+  with_server(portion: "200", pause: "5m", () => {
+    _ = write_bytes("bob", members(1, start("ann", signup(1))) + "\n ", 100ms)
+    wait(5m)
+    expect outline(receive("bob")) == "members 1, goodbye idle"
+  })
+}
