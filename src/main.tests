@@ -907,9 +907,11 @@ test "whatever comes before a request, it's never carried out if it ends the con
 
 test "a line that ends the connection doesn't cut off an earlier call" with scenarios {
   with_server(() => {
-    expect ask("ann", "{signup(1)}\nHELO there\n{cancel(1)}")
+    text = "{signup(1)}\nHELO there\n{cancel(1)}\n"
+    received = write_bytes_until("ann", text, 20s, _ => false)
+    expect outline(replies_in(received))
       == "accepted 1, refused bad_request, progress 1, progress 1, done 1"
-    expect write_bytes("ann", "", 1s).is_closed()
+    expect received.is_closed()
   })
 }
 
@@ -918,5 +920,31 @@ test "a stray space doesn't cut off a call that waits for over a minute" with sc
     _ = write_bytes("bob", members(1, start("ann", signup(1))) + "\n ", 100ms)
     wait(5m)
     expect outline(receive("bob")) == "members 1, goodbye idle"
+  })
+}
+
+test "however a client's input ends, its calls get the same answers first" with scenarios {
+  (ending, last_words) = each(
+    (Text("HELO there\n"), ""),
+    (Text("\u{feff}{cancel(1)}\n"), ""),
+    (Text(" "), "goodbye idle"),
+    (Text(`{"op":"cancel","id":1`), "goodbye idle"),
+    (cancel(1).pad_end(20_000) + "\n", "goodbye line_too_long"),
+  )
+
+  // One call runs for two minutes, and the others wait as long for their group.
+  with_server(pause: "1m", () => {
+    handle = start("owner", trial(1))
+    calls = [signup(1), signup(2, among(handle)), members(3, handle)].join("\n")
+    [calm, ended] = tasks.map([("ann", Text("")), ("bob", ending)], ((client, more)) => {
+      write_bytes_until(client, "{calls}\n{more}", 15m, _ => false)
+    }) else panic("there are two clients")
+
+    // Only the handles in `accepted` differ.
+    expected = replies_in(calm)[3..]
+    found = replies_in(ended)[3..].filter(reply => reply is not :refused(_))
+    expect expected.count(reply => reply is :done(_)) == 2
+    expect found.first_items(expected.size) == expected
+    expect outline(found[expected.size..]) == last_words and ended.is_closed()
   })
 }
