@@ -17,6 +17,7 @@ None.
 11. With `after_drop`, no event at or before a member's last step ever satisfies a step or disqualifies an attempt.
 12. With `from`, no event before that second ever satisfies a step or disqualifies an attempt.
 13. A line that ends its connection is never carried out.
+14. A call that's accepted is answered in full to a client that keeps reading, whatever other connections do, unless it's canceled, the group that it waits for is canceled, or the server shuts down.
 
 ## Other rules
 - A time limit includes its last second, and events in the same second count in the order that the history lists them.
@@ -38,6 +39,7 @@ None.
 - A client that closes only its sending side still gets its answers. A last request with no newline is ignored.
 - A connection with no unfinished call is closed an hour after its last request. One that stops partway through a request gets a minute.
 - Blank lines are ignored, and unknown fields are refused. A `group`, `within_seconds` or `limit` of `null` counts as left out. A line that doesn't begin with `{`, after any blank space, is refused and ends the connection. A byte order mark isn't blank space.
+- When a client's input ends its connection, nothing more of it is read, not even a `cancel`. Its accepted calls are answered first, and any `goodbye` comes last.
 - A funnel or a listing is refused with `server_full` unless there's memory for it and for all unfinished calls. A connection with such calls needs room for a portion, which is 3 MB by default, so a smaller `--portion` lets more of them in.
 
 ## Limits

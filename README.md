@@ -72,7 +72,7 @@ If none fits, it's `stalled`. Each step after the first has `lost`, which counts
 
 **Errors** have a `code` and a `message`.
 - `refused` means that the request changed nothing: `bad_request`, `id_in_use`, `too_many_calls`, `server_full`, `unknown_group`, `unknown_visitor`, `nothing_to_cancel` or `nothing_to_release`.
-- `goodbye` ends the connection and its calls: `shutting_down`, `server_full`, `idle` or `line_too_long`.
+- `goodbye` ends the connection: `shutting_down`, `server_full`, `idle` or `line_too_long`. Only `shutting_down` cuts off accepted calls. The others come after their answers.
 
 A request has at most 16 KB, a funnel 16 steps, and a connection 64 calls, counting finished funnels that it hasn't released.
 

@@ -21,12 +21,26 @@ pub const options: listener.Options = listener.Options {
 pub data Settings { source: Dataset, portion_size: PortionSize, pause: Duration }
 
 pub fn handle_connection(edit connection: Connection, settings: Settings) {
-  var calls = Session(settings.source, settings.portion_size), lines_since_turn = 0
+  var calls = Session(settings.source, settings.portion_size)
+  take_requests(edit connection, edit calls, settings.pause) catch ending {
+    if ending is :idle | :too_long | :full {
+      finish_calls(edit connection, edit calls, settings.pause)
+    }
+
+    fail ending
+  }
+
+  finish_calls(edit connection, edit calls, settings.pause)
+}
+
+// Returns when the client has closed its sending side, or sent a line that ends the connection.
+fn take_requests(edit connection: Connection, edit calls: Session, pause: Duration) {
+  var lines_since_turn = 0
   loop {
     // Lines that have arrived come first, but a steady stream of them mustn't stop the calls, which
     // other connections may be waiting for.
     if lines_since_turn >= max_lines_between_turns {
-      if calls.has_work() { work(edit connection, edit calls, settings.pause) }
+      if calls.has_work() { work(edit connection, edit calls, pause) }
       lines_since_turn = 0
     }
 
@@ -37,11 +51,11 @@ pub fn handle_connection(edit connection: Connection, settings: Settings) {
       calls.work_added(),
       () => calls.has_work(),
     ) catch :closed {
-      return finish_calls(edit connection, edit calls, settings.pause)
+      return
     }
 
     line = input else {
-      work(edit connection, edit calls, settings.pause)
+      work(edit connection, edit calls, pause)
       lines_since_turn = 0
       continue
     }
@@ -67,8 +81,10 @@ fn work(edit connection: Connection, edit calls: Session, pause: Duration) {
   if calls.has_running_calls() and tasks.sleep(pause) is not :woke { fail EndReason.draining }
 }
 
-// A client that has closed its sending side may still be reading. If it's gone, a send fails.
+// However its requests have ended, the client may still be reading. If it's gone, a send fails.
 fn finish_calls(edit connection: Connection, edit calls: Session, pause: Duration) {
+  connection.flush()
+  connection.mark_idle()
   while calls.has_unfinished_calls() {
     if listener.is_draining() { fail EndReason.draining }
     _ = connection.wait_for(calls.work_added(), 1s, () => calls.has_work())
