@@ -57,7 +57,24 @@ fn check_cases(port: net.Port) {
   }
 }
 
+// Wherever the input stops, the replies are those that a newline there would have got.
+fn check_every_ending(port: net.Port) {
+  history = `{"op":"history","id":1,"visitor":0}`
+  conversation = "{history}\r\n \t\n  \{\"op\":\"cancel\",\"id\":2} \n\u{feff}{history}\n{history}"
+  inputs = List.filled_by(conversation.size + 1, size => copy conversation.bytes[..size])
+    + [16_383, 16_384, 16_385, 16_386, 40_000].map(size => history.pad_end(size).into_bytes())
+
+  for input in inputs {
+    found = replies_to(port, input).map(reply => "{reply.root().json()}")
+    expected = replies_to(port, concat([input, "\n"])).map(reply => "{reply.root().json()}")
+    if found != expected { panic("{input.size} bytes got {found}, and not {expected}") }
+  }
+}
+
 fn main() {
   port = settings.port("PORT") else panic("PORT isn't set")
-  with_server(port, ["--visitors", "6000"], memory: 256 << 20, () => check_cases(port))
+  with_server(port, ["--visitors", "6000"], memory: 256 << 20, () => {
+    check_every_ending(port)
+    check_cases(port)
+  })
 }
