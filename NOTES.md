@@ -36,7 +36,7 @@ None.
 - Releasing a finished group doesn't affect calls that were already accepted.
 - A connection's running calls take turns, a portion each. Requests that have arrived go first, but at most 100 lines are read between turns. Under `--pause`, its next request is read when the pause ends.
 - A client that reads slowly holds up its own calls. After a minute without reading what's sent, it's dropped.
-- A client that closes only its sending side still gets its answers. A last request with no newline is ignored.
+- A client that closes only its sending side still gets its answers. Whatever follows its last newline then counts as a line like any other.
 - A connection with no unfinished call is closed an hour after its last request. One that stops partway through a request gets a minute.
 - Blank lines are ignored, and unknown fields are refused. A `group`, `within_seconds` or `limit` of `null` counts as left out. A line that doesn't begin with `{`, after any blank space, is refused and ends the connection. A byte order mark isn't blank space.
 - When a client's input ends its connection, nothing more of it is read, not even a `cancel`. Its accepted calls are answered first, and any `goodbye` comes last.

@@ -51,7 +51,7 @@ fn take_requests(edit connection: Connection, edit calls: Session, pause: Durati
       calls.work_added(),
       () => calls.has_work(),
     ) catch :closed {
-      return
+      return answer_last_line(edit connection, edit calls)
     }
 
     line = input else {
@@ -65,6 +65,13 @@ fn take_requests(edit connection: Connection, edit calls: Session, pause: Durati
     connection.send(answer(edit calls, line).line())
     if protocol.ends_connection(line) { return }
   }
+}
+
+// Once the sending side has closed, whatever follows the last newline is a line too.
+fn answer_last_line(edit connection: Connection, edit calls: Session) {
+  line = connection.buffered()
+  if line.size > max_line_size { fail EndReason.too_long }
+  if not line.trim().is_empty() { connection.send(answer(edit calls, line).line()) }
 }
 
 fn answer(edit calls: Session, line: [u8]) -> Reply {
