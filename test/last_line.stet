@@ -4,9 +4,7 @@ import json
 import net
 import settings
 import server/listener
-import ./support/server { trial_funnel, with_server }
-
-const pay_funnel = `{"op":"funnel","id":1,"steps":[{"event":"pay"}]}`
+import ./support/server { pay_funnel, trial_funnel, with_server }
 
 // Sends the input, closes the sending side, and returns every reply.
 fn replies_to(port: net.Port, input: [u8]) -> List<json.Doc> {
@@ -46,7 +44,7 @@ fn expect_outline(port: net.Port, input: Str, expected: Str) {
 // These are the owner's own cases.
 fn check_cases(port: net.Port) {
   done = "done 3598 2214 1112 424"
-  expect_outline(port, pay_funnel, "accepted, done 927")
+  expect_outline(port, pay_funnel.trim_end(), "accepted, done 927")
   expect_outline(port, trial_funnel + " ", "accepted, {done}")
 
   // The funnel may be done before the server sees that no more is coming.

@@ -6,8 +6,8 @@ import settings
 import tasks
 import server/listener { Connection }
 import ./support/server {
-  after_drop, from_second, longest_funnel, receive, server_command, trial_funnel, with_client,
-  with_server,
+  after_drop, count_listed, from_second, longest_funnel, receive, server_command, trial_funnel,
+  with_client, with_server,
 }
 
 const support_steps =
@@ -105,15 +105,6 @@ fn check_largest_funnel(port: net.Port) {
       panic("the group and the totals disagree")
     }
   }))
-}
-
-fn count_listed(edit client: Connection) -> Int {
-  var listed = 0
-  loop {
-    portion = receive(edit client, "members")
-    listed += portion.at("visitors").decode<List<Int>>().size
-    if not portion.at("more").bool() { return listed }
-  }
 }
 
 fn count_lost(done: json.Doc, reason: Str) -> Int {
