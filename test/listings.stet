@@ -87,7 +87,32 @@ fn check_cases(port: net.Port) {
   }
 }
 
+// Whichever portion a late reader leaves the server holding, and however large it is, there's room
+// for it. The system's buffers take the first few hundred KB.
+fn check_every_portion(port: net.Port) {
+  for (portion, limits) in [
+    (100_000, [50_000, 100_000, 100_001]),
+    (30_000, [30_000, 60_000, 90_000]),
+    (10_000, [40_000, 60_000, 80_000]),
+  ] {
+    for limit in limits {
+      load = Load { megabytes: 32, portion, clients: 100, gap: 5ms, limit }
+      if list_unpaid(port, load) < 2 { panic("{load} was refused with memory to spare") }
+    }
+  }
+}
+
+// Short listings take little room, however large a portion may be.
+fn check_listings_that_fit(port: net.Port) {
+  for (clients, limit) in [(Size(200), 5), (20, 40_000), (8, 100_000)] {
+    load = Load { megabytes: 64, portion: 100_000, clients, gap: 0s, limit }
+    if list_unpaid(port, load) < clients { panic("{load} was refused with memory to spare") }
+  }
+}
+
 fn main() {
   port = settings.port("PORT") else panic("PORT isn't set")
+  check_every_portion(port)
+  check_listings_that_fit(port)
   check_cases(port)
 }
