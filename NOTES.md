@@ -40,7 +40,7 @@ None.
 - A connection with no unfinished call is closed an hour after its last request. One that stops partway through a request gets a minute.
 - Blank lines are ignored, and unknown fields are refused. A `group`, `within_seconds` or `limit` of `null` counts as left out. A line that doesn't begin with `{`, after any blank space, is refused and ends the connection. A byte order mark isn't blank space.
 - When a client's input ends its connection, nothing more of it is read, not even a `cancel`. Its accepted calls are answered first, and any `goodbye` comes last.
-- A funnel or a listing is refused with `server_full` unless there's memory for it and for all unfinished calls. A connection with such calls needs room for a portion, which is 3 MB by default, so a smaller `--portion` lets more of them in.
+- A funnel or a listing is refused with `server_full` unless there's memory for it and for all unfinished calls. A connection with such calls needs room for a portion until it has read the last one. By default that's 3 MB for a funnel and up to 1 MB for a listing, so a smaller `--portion` or `limit` lets more of them in.
 
 ## Limits
 - Anyone who can reach the port may ask, since the data is made up. There's no quota of memory, so one connection's funnels can get everyone else refused. With 256 MB, about 18 long ones do, or 2 at 10 million visitors.

@@ -26,7 +26,8 @@ data Client { tokens: Map<CallId, Token> = Map(), notices: List<Notice> = [] }
 pub type Registry {
   promises: Table<Token, Promise> = Table(),
   clients: Table<ClientId, Client> = Table(),
-  busy: Table<ClientId, ()> = Table(),  // These clients have unfinished calls.
+  room: Table<ClientId, Int> = Table(),    // The bytes of memory that are kept for each client.
+  pub readonly room_for_clients: Int = 0,  // The sum of those.
   clients_so_far: Int = 0,
   pub readonly unfinished_groups: Int = 0,  // A funnel has one for each step, and one overall.
   pub readonly unfinished_funnels: Int = 0,
@@ -51,7 +52,7 @@ pub type Registry {
 fn Registry.visit_tables(edit self, edit visitor: Visitor) {
   @promises.visit(edit visitor)
   @clients.visit(edit visitor)
-  @busy.visit(edit visitor)
+  @room.visit(edit visitor)
 }
 
 pub fn new() -> SharedState<Registry> { shared_state.new(Registry {}, Registry.visit_tables) }
@@ -186,15 +187,16 @@ pub fn Registry.leave(edit self, edit tx: Tx, client: ClientId) {
   }
 
   @clients.remove(client)
-  @busy.remove(client)
+  @room_for_clients -= @room_for(client)
+  @room.remove(client)
 }
 
-pub fn Registry.set_busy(edit self, client: ClientId, is_busy: Bool) {
-  if is_busy { @busy.put(client, ()) } else { @busy.remove(client) }
-}
+pub fn Registry.room_for(self, client: ClientId) -> Int { @room.get(client) else 0 }
 
-pub fn Registry.busy_clients_besides(self, client: ClientId) -> Int {
-  @busy.size() - if @busy.has(client) { 1 } else { 0 }
+// Keeps this much memory for the client, in place of what was kept before.
+pub fn Registry.keep_room(edit self, client: ClientId, bytes: Int) {
+  @room_for_clients += bytes - @room_for(client)
+  @room.put(client, bytes)
 }
 
 // Promises a call's groups, under a token that's never been used.

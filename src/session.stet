@@ -10,13 +10,12 @@ import ./protocol {
   Accepted, CallId, CallRef, FunnelRequest, HistoryReply, HistoryRequest, Members, MembersRequest,
   Reason, Reply, Request, Totals,
 }
-import ./reasons { DropReason }
 import ./registry { ClientId, Groups, Notice, Registry }
+import ./room
 import ./search { Search }
 import ./trails { Trail }
 
 const max_calls = 64
-const portion_bytes_per_visitor = 150  // The longest funnel takes about 145, and a listing less.
 
 pub type PortionSize = Int where 1 <= it <= 100_000
 
@@ -80,7 +79,7 @@ pub fn Session.answer(edit self, request: Request) -> Reply {
   }
 
   reply = @carry_out(request) catch reason { return :refused(reason.problem(request.id())) }
-  @report_busy()
+  @update_room()
   reply
 }
 
@@ -127,10 +126,11 @@ fn Session.start_funnel(edit self, request: FunnelRequest) -> Reply fails Reason
   }
 
   steps = request.steps.size
-  if not @has_memory_for(new_funnels: 1, new_groups: steps + 1) { fail Reason.server_full }
+  new_question = Question.funnel(request.question())
+  if not @has_memory_for(new_question) { fail Reason.server_full }
 
   // A call's own handles are made after it has named its group, so no calls can wait in a circle.
-  @start(request.id, request.about(), :funnel(request.question()))
+  @start(request.id, request.about(), new_question)
 
   token = handles.new_token()
   shared_state.change(Groups, (state, _) => state.promise(@client, request.id, token, steps))
@@ -141,33 +141,50 @@ fn Session.start_funnel(edit self, request: FunnelRequest) -> Reply fails Reason
   })
 }
 
-// Returns whether there's room for a call that makes this many funnels and groups. Unfinished calls
-// have yet to use their memory, so this leaves room for them too.
-fn Session.has_memory_for(self, new_funnels: Int, new_groups: Int) -> Bool {
-  funnels = new_funnels + shared_state.read(Groups, state => state.unfinished_funnels)
-  groups = new_groups + shared_state.read(Groups, state => state.unfinished_groups)
-  others = shared_state.read(Groups, state => state.busy_clients_besides(@client))
-  group_size = @source.visitors / 8
+// Returns whether there's room for one more call. Unfinished calls have yet to use their memory, so
+// this leaves room for them too.
+fn Session.has_memory_for(self, question: Question) -> Bool {
+  (new_funnels, new_groups) = match question {
+    :funnel(asked) => (1, asked.steps.size + 1)
+    :members(_) => (0, 0)
+  }
 
-  // While it's built, a group may take twice its size, and its step counts delays.
-  building = groups * (2 * group_size + (256 << 10))
+  others = shared_state.read(Groups, state => {
+    funnels = state.unfinished_funnels + new_funnels
+    groups = state.unfinished_groups + new_groups
+    room.for_groups(@source.visitors, funnels, groups)
+      + state.room_for_clients
+      - state.room_for(@client)
+  })
 
-  // Each funnel also builds a group for each reason, which is copied with the others.
-  by_reason = DropReason.all.size * group_size * (2 * funnels + min(funnels, 1))
-
-  // A funnel's groups are copied as it finishes, which only one does at a time.
-  finishing = min(groups, protocol.max_steps + 1) * group_size
-
-  // Each busy connection holds one portion, while it's searched or until the client has read it.
-  portions = (others + 1) * min(@portion_size, @source.visitors) * portion_bytes_per_visitor
-
-  config.has_memory_for_growth(building + by_reason + finishing + portions)
+  config.has_memory_for_growth(others + max(@room_needed(), @room_for_portion(question)))
 }
 
-// Tells the registry whether to keep room for this connection's portion.
-fn Session.report_busy(self) {
-  is_busy = @has_unfinished_calls()
-  shared_state.change(Groups, (state, _) => state.set_busy(@client, is_busy))
+// A call that hasn't begun may turn out to be about everyone.
+fn Session.room_for_portion(self, question: Question) -> Int {
+  visitors = min(@portion_size, @source.visitors)
+  match question {
+    :funnel(_) => room.for_search(visitors)
+    :members(limit) => room.for_listing(min(visitors, limit else visitors))
+  }
+}
+
+// A connection holds one portion at a time, while it's searched or until the client has read it.
+fn Session.room_needed(self) -> Int {
+  waiting = @waiting.map(call => @room_for_portion(call.question))
+  running = @running.map(call => match call.work {
+    :searching(_) => room.for_search(min(@portion_size, @source.visitors))
+    :listing(scan, wanted) => room.for_listing(min(@portion_size, wanted - scan.taken))
+  })
+
+  (waiting + running).max() else 0
+}
+
+// Tells the registry how much room to keep for this connection. That leaves none for the replies of
+// an earlier turn, so they have to be sent first.
+pub fn Session.update_room(self) {
+  bytes = @room_needed()
+  shared_state.change(Groups, (state, _) => state.keep_room(@client, bytes))
 }
 
 fn Session.start_members(edit self, request: MembersRequest) -> Reply fails Reason {
@@ -175,7 +192,7 @@ fn Session.start_members(edit self, request: MembersRequest) -> Reply fails Reas
     about is some(chosen) and chosen.handle == request.group and chosen.reason == request.reason
   }
 
-  if not @has_memory_for(new_funnels: 0, new_groups: 0) { fail Reason.server_full }
+  if not @has_memory_for(:members(request.limit)) { fail Reason.server_full }
   @start(request.id, request.about(), :members(request.limit))
   :accepted(Accepted { id: request.id })
 }
@@ -293,7 +310,7 @@ pub fn Session.has_work(self) -> Bool {
 pub fn Session.work_added(self) -> tasks.Notify { registry.notice_key(@client) }
 
 // Starts or fails the calls whose wait is over, and then does a portion of the call whose turn it
-// is. Returns what to tell the client.
+// is. Returns what to tell the client. The room for that is kept until `update_room`.
 pub fn Session.take_turn(edit self) -> List<Reply> fails search.Interrupted {
   claim before Registry.withdraw(_, _, client, _) { client == old @client }
 
@@ -303,7 +320,6 @@ pub fn Session.take_turn(edit self) -> List<Reply> fails search.Interrupted {
   }
 
   if @running.pop_front() is some(call) { replies.push(@advance(call)) }
-  @report_busy()
   replies
 }
 

@@ -2,6 +2,7 @@
 import ./funnel { Step }
 import ./plain
 import ./protocol { Problem }
+import ./reasons { DropReason }
 
 const source = Dataset { seed: 5, visitors: 12 }
 const portion_size = 5
@@ -81,6 +82,10 @@ fn notice_tokens(client: ClientId) -> List<Token> {
   state.take_notices(client).map(notice => notice.token)
 }
 
+fn room_kept_for(session: Session) -> Int {
+  shared_state.read(Groups, state => state.room_for(session.client))
+}
+
 fn refusal(reason: Reason, id: CallId) -> Reply { :refused(reason.problem(id)) }
 
 fn World.start(
@@ -148,7 +153,13 @@ fn World.end(edit self, client: Few, id: CallId, is_cancel: Bool) {
 }
 
 fn World.take_turn(edit self, client: Few) {
-  for reply in @sessions[client].take_turn() {
+  // A turn gives back no room, since its replies haven't been sent yet.
+  kept = room_kept_for(@sessions[client])
+  replies = @sessions[client].take_turn()
+  expect room_kept_for(@sessions[client]) == kept
+  @sessions[client].update_room()
+
+  for reply in replies {
     id = match reply {
       :progress(totals) | :done(totals) => totals.id
       :members(members) => members.id
@@ -215,12 +226,14 @@ fn World.act(edit self, client: Few, action: Action) {
     expect each_session.has_unfinished_calls() == @is_busy(owner)
 
     // Room for a portion is kept for exactly the connections that have unfinished calls.
-    expect shared_state.read(Groups, state => state.busy_clients_besides(each_session.client))
-      == [0, 1, 2].count(other => other != owner and @is_busy(other))
+    expect (room_kept_for(each_session) > 0) == @is_busy(owner)
 
     // A connection has one notice for each wait that's over, and no others.
     expect notice_tokens(each_session.client).sorted() == @ended_waits(owner)
   }
+
+  expect shared_state.read(Groups, state => state.room_for_clients)
+    == @sessions.sum(each_session => room_kept_for(each_session))
 
   // The memory that's set aside is for exactly the unfinished funnels.
   funnels = @calls.count(call => call.question is not none and call.stage is :unfinished)

@@ -80,9 +80,13 @@ fn answer(edit calls: Session, line: [u8]) -> Reply {
 }
 
 fn work(edit connection: Connection, edit calls: Session, pause: Duration) {
+  // The room for a turn's replies is given back only once they've been sent.
+  claim before Session.update_room(_) { Connection.flush returned _ }
+
   replies = calls.take_turn() catch _ { fail EndReason.draining }
-  for reply in replies { connection.send(reply.line()) }
+  for reply in take replies { connection.send(reply.line()) }
   connection.flush()
+  calls.update_room()
   connection.mark_idle()
 
   if calls.has_running_calls() and tasks.sleep(pause) is not :woke { fail EndReason.draining }
