@@ -1,5 +1,6 @@
 // These tests run the real main on a simulated network and clock.
 import json
+import runtime
 import tasks
 import server/scenarios { checkpoint, close, send_sigterm, wait, write_bytes, write_bytes_until }
 import ./events { Seconds }
@@ -946,5 +947,34 @@ test "however a client's input ends, its calls get the same answers first" with 
     expect expected.count(reply => reply is :done(_)) == 2
     expect found.first_items(expected.size) == expected
     expect outline(found[expected.size..]) == last_words and ended.is_closed()
+  })
+}
+
+test "a full server turns newcomers away, and answers those that it has" with scenarios {
+  with_server(() => {
+    _ = send("ann", signup(1))
+    _ = send("bob", cancel(1))
+    runtime.simulate_memory_shortage(true)
+    expect outline(send("cy", cancel(1))) == "goodbye server_full"
+    expect outline(send("bob", signup(1))) == "refused 1 server_full"
+
+    // Only a connection with a call already has room to send a lot at once.
+    long_request = cancel(2).pad_end(16_000)
+    expect outline(send("bob", long_request)) == "goodbye server_full"
+    expect ask("ann", long_request) == "refused 2 nothing_to_cancel, progress 1, done 1"
+  })
+}
+
+test "a connection that has sent a lot at once ends as any other does" with scenarios {
+  with_server(() => {
+    _ = send("ann", cancel(1).pad_end(16_000))
+    if each(true, false) {
+      send_sigterm()
+      expect outline(receive("ann")) == "goodbye shutting_down"
+    } else {
+      wait(1h - 30s)
+      expect outline(receive("ann")) == ""
+      expect outline(receive("ann")) == "goodbye idle"
+    }
   })
 }

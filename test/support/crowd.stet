@@ -1,9 +1,20 @@
-// Crowds of connections that have no calls.
+// Crowds of connections, which use the server's memory in every way that they can without a funnel.
 import net
+import tasks
 import server/listener
 import ./server { is_turned_away }
 
-pub type Crowd = silent | asks_once | floods
+pub type Crowd =
+  | silent
+  | asks_once
+  | floods         // sends thousands of requests, and doesn't read
+  | floods_later   // does that once they've all connected
+  | trickles       // does that a few requests at a time
+  | stops_halfway  // through the longest request
+  | never_ends_line
+  | speaks_nonsense  // and goes on sending after it's hung up on
+
+const longest_history = 115  // This visitor has the most events that anyone can.
 
 pub fn history(visitor: Int) -> Text {
   "\{\"op\":\"history\",\"id\":{visitor},\"visitor\":{visitor}}\n"
@@ -22,14 +33,31 @@ pub fn gets_history(socket: net.Conn) -> Bool {
 // Opens the connections one at a time. They stay open for as long as the result is kept.
 pub fn gather(port: net.Port, kind: Crowd, size: Size) -> List<net.Conn> {
   flood = List.filled_by(10_000, history).join("")
-  List.filled_by(size, _ => {
-    socket = net.connect("127.0.0.1", port)
-    match kind {
-      :silent => {}
-      :asks_once => _ = gets_history(socket)
-      :floods => _ = Net.write_some(socket, flood)
-    }
+  opening: Text = match kind {
+    :silent | :asks_once | :floods_later | :trickles => ""
+    :floods => flood
+    :stops_halfway => "\{".pad_end(16_000)
+    :never_ends_line => "\{".pad_end(flood.size)
+    :speaks_nonsense => "HELO\n" + flood
+  }
 
+  sockets = List.filled_by(size, _ => {
+    socket = net.connect("127.0.0.1", port)
+    if kind is :asks_once { _ = gets_history(socket) } else { _ = Net.write_some(socket, opening) }
     socket
   })
+
+  if kind is :floods_later { send_to_all(sockets, flood) }
+  if kind is :trickles {
+    for _ in 0..30 {
+      send_to_all(sockets, history(longest_history).repeat(20))
+      _ = tasks.sleep(100ms)
+    }
+  }
+
+  sockets
+}
+
+fn send_to_all(sockets: [net.Conn], bytes: [u8]) {
+  for socket in sockets { _ = Net.write_some(socket, bytes) }
 }
