@@ -40,10 +40,12 @@ None.
 - A connection with no unfinished call is closed an hour after its last request. One that stops partway through a request gets a minute.
 - Blank lines are ignored, and unknown fields are refused. A `group`, `within_seconds` or `limit` of `null` counts as left out. A line that doesn't begin with `{`, after any blank space, is refused and ends the connection. A byte order mark isn't blank space.
 - When a client's input ends its connection, nothing more of it is read, not even a `cancel`. Its accepted calls are answered first, and any `goodbye` comes last.
-- A funnel or a listing is refused with `server_full` unless there's memory for it and for all unfinished calls. A connection with such calls needs room for a portion until it has read the last one. By default that's 3 MB for a funnel and up to 1 MB for a listing, so a smaller `--portion` or `limit` lets more of them in.
+- A funnel or a listing is refused with `server_full` unless there's memory for it, for all unfinished calls and for all connections. A connection with such calls needs room for a portion until it has read the last one. By default that's 3 MB for a funnel and up to 1 MB for a listing, so a smaller `--portion` or `limit` lets more of them in.
+- A newcomer gets a `goodbye` with `server_full` unless there's about 20 KB for it. Each new call leaves a little spare for newcomers.
+- A connection needs 100 KB more to send over 2 KB at once, or to go on asking with over 32 KB unread, until it has been quiet for two seconds. Without that room it gets the same `goodbye`. It always has the room while it has an unfinished call, or over about 100 KB of groups.
 
 ## Limits
-- Anyone who can reach the port may ask, since the data is made up. There's no quota of memory, so one connection's funnels can get everyone else refused. With 256 MB, about 18 long ones do, or 2 at 10 million visitors.
+- Anyone who can reach the port may ask, since the data is made up. There's no quota of memory, so one connection's funnels can get everyone else refused. With 256 MB, about 17 long ones do, or 2 at 10 million visitors. So can a crowd that sends without reading, for a minute or so.
 - A question with `after_drop` goes through each earlier funnel of its chain again, so it takes longer for each member the deeper it is.
 - Only a connection's own requests keep it open, so a call that takes over an hour loses its groups as soon as it's done.
 - A client that closes its connection while it waits is taken for one that has closed only its sending side, until the server next writes to it. So calls that wait for its groups only fail after the group that it was waiting for is complete.

@@ -1,7 +1,6 @@
 // One connection's calls. They take turns, a portion each, so a long one holds up no other.
 import shared_state
 import tasks
-import server/config
 import ./dataset { Dataset }
 import ./funnel { Funnel }
 import ./groups { Group, Scan }
@@ -30,6 +29,7 @@ pub unique type Session {
   client: ClientId,
   source: Dataset,
   portion_size: PortionSize,
+  pub readonly has_large_buffers: Bool = false,
   waiting: List<Waiting> = [],
   running: Deque<Running> = Deque(),
   finished: Set<CallId> = Set(),  // These funnels keep their ids until their groups are released.
@@ -64,7 +64,10 @@ spec fn Running.begins(self, id: CallId, question: Question, group: Group, trail
 }
 
 pub fn Session.new(source: Dataset, portion_size: PortionSize) -> Session {
-  Session { client: shared_state.change(Groups, (state, _) => state.join()), source, portion_size }
+  client = shared_state.change(Groups, (state, _) => state.join())
+  var session = Session { client, source, portion_size }
+  session.update_room()
+  session
 }
 
 fn leave(client: ClientId) {
@@ -141,23 +144,41 @@ fn Session.start_funnel(edit self, request: FunnelRequest) -> Reply fails Reason
   })
 }
 
-// Returns whether there's room for one more call. Unfinished calls have yet to use their memory, so
-// this leaves room for them too.
-fn Session.has_memory_for(self, question: Question) -> Bool {
-  (new_funnels, new_groups) = match question {
-    :funnel(asked) => (1, asked.steps.size + 1)
-    :members(_) => (0, 0)
-  }
-
-  others = shared_state.read(Groups, state => {
-    funnels = state.unfinished_funnels + new_funnels
-    groups = state.unfinished_groups + new_groups
-    room.for_groups(@source.visitors, funnels, groups)
-      + state.room_for_clients
-      - state.room_for(@client)
+// Returns the memory that's kept for all connections, and for their unfinished funnels and one more
+// of this many steps.
+fn room_kept(source: Dataset, new_steps: Size? = none) -> Int {
+  shared_state.read(Groups, state => {
+    funnels = state.unfinished_funnels + if new_steps is none { 0 } else { 1 }
+    groups = state.unfinished_groups + (new_steps.map(steps => steps + 1) else 0)
+    room.for_groups(source.visitors, funnels, groups) + state.room_for_clients
   })
+}
 
-  config.has_memory_for_growth(others + max(@room_needed(), @room_for_portion(question)))
+pub fn has_room_for_newcomer(source: Dataset) -> Bool {
+  room.fits(room_kept(source) + room.for_small_buffers)
+}
+
+fn Session.own_room(self) -> Int { shared_state.read(Groups, state => state.room_for(@client)) }
+
+fn Session.has_memory_for(self, question: Question) -> Bool {
+  new_steps = if question is :funnel(asked) { some(asked.steps.size) } else { none }
+  more = room.for_large_buffers + @room_for_portion(question) - @own_room()
+  spare = room.for_newcomers(shared_state.read(Groups, state => state.unfinished_funnels))
+  room.fits(room_kept(@source, new_steps) + max(more, 0) + spare)
+}
+
+// Keeps room for large buffers from now on, or returns false if there's none.
+pub fn Session.grow_buffers(edit self) -> Bool {
+  more = room.for_large_buffers - @own_room()
+  if more > 0 and not room.fits(room_kept(@source) + more) { return false }
+  @has_large_buffers = true
+  @update_room()
+  true
+}
+
+pub fn Session.shrink_buffers(edit self) {
+  @has_large_buffers = false
+  @update_room()
 }
 
 // A call that hasn't begun may turn out to be about everyone.
@@ -169,8 +190,21 @@ fn Session.room_for_portion(self, question: Question) -> Int {
   }
 }
 
-// A connection holds one portion at a time, while it's searched or until the client has read it.
+// With room for large buffers, nothing that a connection sends can find it short. So it has that
+// while it has calls to lose, or groups that take more than the buffers would.
 fn Session.room_needed(self) -> Int {
+  if @has_unfinished_calls() { return room.for_large_buffers + @room_for_largest_portion() }
+
+  has_large_groups = @finished.size * @source.visitors >= room.for_large_buffers
+  if @has_large_buffers or has_large_groups {
+    room.for_large_buffers
+  } else {
+    room.for_small_buffers
+  }
+}
+
+// A connection holds one portion at a time, while it's searched or until the client has read it.
+fn Session.room_for_largest_portion(self) -> Int {
   waiting = @waiting.map(call => @room_for_portion(call.question))
   running = @running.map(call => match call.work {
     :searching(_) => room.for_search(min(@portion_size, @source.visitors))
@@ -182,9 +216,17 @@ fn Session.room_needed(self) -> Int {
 
 // Tells the registry how much room to keep for this connection. That leaves none for the replies of
 // an earlier turn, so they have to be sent first.
-pub fn Session.update_room(self) {
+pub fn Session.update_room(edit self) {
+  // Empty lists would hold on to the memory of the most calls that they ever had.
+  if not @has_unfinished_calls() {
+    @waiting = []
+    @running = Deque()
+  }
+
   bytes = @room_needed()
-  shared_state.change(Groups, (state, _) => state.keep_room(@client, bytes))
+  if bytes != @own_room() {
+    shared_state.change(Groups, (state, _) => state.keep_room(@client, bytes))
+  }
 }
 
 fn Session.start_members(edit self, request: MembersRequest) -> Reply fails Reason {

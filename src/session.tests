@@ -225,8 +225,13 @@ fn World.act(edit self, client: Few, action: Action) {
   for owner, each_session in @sessions {
     expect each_session.has_unfinished_calls() == @is_busy(owner)
 
-    // Room for a portion is kept for exactly the connections that have unfinished calls.
-    expect (room_kept_for(each_session) > 0) == @is_busy(owner)
+    // Room for a portion and the largest buffers is kept for exactly the connections that have
+    // unfinished calls.
+    if @is_busy(owner) {
+      expect room_kept_for(each_session) > room.for_large_buffers
+    } else {
+      expect room_kept_for(each_session) == room.for_small_buffers
+    }
 
     // A connection has one notice for each wait that's over, and no others.
     expect notice_tokens(each_session.client).sorted() == @ended_waits(owner)

@@ -40,11 +40,12 @@ fn check_full_listener(port: net.Port) {
   panic("the listener never filled")
 }
 
-// Reads a call's replies to their end. It has to be answered in full, or else refused at once for
-// lack of memory.
+// Reads a call's replies to their end. It has to be answered in full, or else turned away at once
+// for lack of memory.
 fn is_answered(edit client: Connection) -> Bool {
   first = client.read_line(1 << 20)
   if first.starts_with(`{"type":"refused","id":1,"code":"server_full"`) { return false }
+  if first.starts_with(`{"type":"goodbye","code":"server_full"`) { return false }
   if not first.starts_with(`{"type":"accepted"`) { panic("it got {first.utf8_lossy()}") }
 
   loop {
