@@ -92,19 +92,22 @@ fn next_line(edit connection: Connection, edit calls: Session) -> List<u8>? {
     if outcome is :timed_out { calls.shrink_buffers() }
   }
 
-  max_size = if calls.has_large_buffers { max_line_size } else { max_small_input }
-  line = connection.read_line_or(
-    max_size,
-    calls.work_added(),
-    () => calls.has_work(),
-  ) catch :too_long {
-    if calls.has_large_buffers { fail EndReason.too_long }
-    grow_buffers(edit calls)
-    return next_line(edit connection, edit calls)
-  }
+  loop {
+    max_size = if calls.has_large_buffers { max_line_size } else { max_small_input }
+    line = connection.read_line_or(
+      max_size,
+      calls.work_added(),
+      () => calls.has_work(),
+    ) catch :too_long {
+      if calls.has_large_buffers { fail EndReason.too_long }
+      grow_buffers(edit calls)
+      continue
+    }
 
-  if connection.buffered_size() + (line?.size else 0) > max_small_input { grow_buffers(edit calls) }
-  line
+    input_size = connection.buffered_size() + (line?.size else 0)
+    if input_size > max_small_input { grow_buffers(edit calls) }
+    return line
+  }
 }
 
 fn grow_buffers(edit calls: Session) {
