@@ -6,6 +6,7 @@ import server/listener { Connection, EndReason }
 import server/slots
 import ./dataset { Dataset }
 import ./protocol { Reason, Reply }
+import ./registry { Registry }
 import ./session { PortionSize, Session }
 
 const max_line_size = 16 << 10
@@ -128,7 +129,7 @@ fn answer(edit calls: Session, line: [u8]) -> Reply {
 
 fn work(edit connection: Connection, edit calls: Session, pause: Duration) {
   // The room for a turn's replies is given back only once they've been sent.
-  claim before Session.update_room(_) { Connection.flush returned _ }
+  claim before Registry.keep_room(_, _, _) { Connection.flush returned _ }
 
   replies = calls.take_turn() catch _ { fail EndReason.draining }
   for reply in take replies { connection.send(reply.line()) }
