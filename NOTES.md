@@ -35,7 +35,7 @@ None.
 - A group lasts until the connection that made it releases it or ends. Nothing is saved.
 - Releasing a finished group doesn't affect calls that were already accepted.
 - A connection's running calls take turns, a portion each. Requests that have arrived go first, but at most 100 lines are read between turns. Under `--pause`, its next request is read when the pause ends.
-- A client that reads slowly holds up its own calls. After a minute without reading what's sent, it's dropped.
+- A client that reads slowly holds up its own calls. After a minute in which it isn't seen to read, it's dropped.
 - A client that closes only its sending side still gets its answers. Whatever follows its last newline then counts as a line like any other.
 - A connection with no unfinished call is closed an hour after its last request. One that stops partway through a request gets a minute.
 - Blank lines are ignored, and unknown fields are refused. A `group`, `within_seconds` or `limit` of `null` counts as left out. A line that doesn't begin with `{`, after any blank space, is refused and ends the connection. A byte order mark isn't blank space.
@@ -45,9 +45,9 @@ None.
 - A connection needs 100 KB more to send over 2 KB at once, or to go on asking with over 32 KB unread, until it has been quiet for two seconds. Without that room it gets the same `goodbye`. It always has the room while it has an unfinished call, or over about 100 KB of groups.
 
 ## Limits
-- Anyone who can reach the port may ask, since the data is made up. There's no quota of memory, so one connection's funnels can get everyone else refused. With 256 MB, about 17 long ones do, or 2 at 10 million visitors. So can a crowd that sends without reading, for a minute or so.
+- Anyone who can reach the port may ask, since the data is made up. There's no quota of memory, so one connection's funnels can get everyone else refused. With 256 MB, about 17 long ones do, or 2 at 10 million visitors. So can a large crowd, and a smaller one that sends a lot or doesn't read.
 - A question with `after_drop` goes through each earlier funnel of its chain again, so it takes longer for each member the deeper it is.
 - Only a connection's own requests keep it open, so a call that takes over an hour loses its groups as soon as it's done.
 - A client that closes its connection while it waits is taken for one that has closed only its sending side, until the server next writes to it. So calls that wait for its groups only fail after the group that it was waiting for is complete.
-- A slow reader holds up other people's calls that wait for its groups, for as long as it reads a little each minute.
+- A slow reader holds up other people's calls that wait for its groups, for as long as it reads enough to stay connected.
 - One handle gives away its funnel's other groups, since they share a token.

@@ -31,7 +31,7 @@ grep -m3 '"done"' <&3
 ```
 
 ## The protocol
-Each line is one JSON object. A request has an `op`, and an integer `id` of your choice. A reply has a `type`, and that `id`. You needn't wait for one call to end before you send the next.
+Each line is one JSON object. A request has an `op`, and an integer `id` of your choice. A reply has a `type`, and that `id`. You needn't wait for one call to end before you send the next. If you close your sending side, your last line needs no newline, and you still get your answers. A line that doesn't begin with `{`, even because of a byte order mark, is refused and ends the connection once your earlier calls are answered.
 
 | `op` | Fields (`?` is optional) | Replies |
 |-|-|-|
@@ -76,6 +76,16 @@ If none fits, it's `stalled`. Each step after the first has `lost`, which counts
 
 A request has at most 16 KB, a funnel 16 steps, and a connection 64 calls, counting finished funnels that it hasn't released.
 
+## When memory is short
+The limit is `STET_MEMORY`, as in `STET_MEMORY=256M`, or else the container's or the machine's. Room is kept for every accepted call until its last reply is sent, and for every connection. Whatever doesn't fit is told `server_full`: a call is `refused`, and a newcomer gets a `goodbye`. So may a client with no unfinished call that sends over 2 KB at once, or keeps asking without reading.
+
+So other connections don't cost a reading client its call. These are the limits of that:
+- **A connection that the server ends may lose replies that are still on their way, if its client is still sending.** The server waits two seconds for the client to stop, but only for one connection for every 1.25 MB of the limit at a time. In a larger crowd of closing connections, it closes at once, which resets a client that's still sending.
+- If very many newcomers are turned away at the same moment, some may be reset with no `goodbye`. Nothing of theirs was accepted.
+- A call that waits for someone else's group goes at that owner's pace, and fails if the owner is dropped for not reading.
+- Reading is seen in steps of up to 360 KB, so a client that reads less than that in a minute may be dropped.
+- The limit doesn't count the system's buffers for sockets, which a crowd that doesn't read can fill. In a container, set `STET_MEMORY` well below the container's own limit.
+
 ## What's proved
 The proofs cover the code that searches, counts and keeps track of groups. **Carrying a request to that code, and its answer back to the client, is only tested.** No proof says that a call is ever answered, or that the server can't panic.
 
@@ -105,6 +115,10 @@ The proofs cover the code that searches, counts and keeps track of groups. **Car
 - When a connection acts on a notice, all of its calls that wait for that funnel start, or all fail if the funnel was canceled. Its other calls go on waiting. A call that fails cancels its own groups in turn.
 - Canceling one waiting call doesn't take away another's place on a waiting list, or its notice.
 
+**Connections**
+- A line that doesn't begin with `{`, after any blank space, is never read as a request. That only such a line ends the connection in this way is only tested.
+- Taking a turn doesn't change the room that's kept for a connection until its output has been flushed. That the room is enough is only tested.
+
 **Ownership**
 - A funnel's groups belong to one call of one connection.
 - A `cancel` or `release` can remove only the groups of the call that it names, on its own connection. Cleaning up a connection removes all of its groups, and no others.
@@ -116,8 +130,8 @@ The proofs cover the code that searches, counts and keeps track of groups. **Car
 - **That the handles in `accepted` lead to that call's groups.** Whole answers are compared with src/plain.tests, which tries every attempt and shares no logic with the search.
 - That searches use the server's `--seed`, `--visitors`, `--portion` and `--pause`. It's proved only that each connection is handed them.
 - A reply's `total`, narrowed or not, listing members, which refusal a request gets, and the unpredictability of handles.
-- Reading requests and spelling replies, the limits and timeouts, and shutdown. test/run.stet runs the examples above and the largest sizes on the built server.
-- The room that's kept in memory, which is an estimate. test/memory.stet finds the least memory that accepts each kind of call, and checks that every accepted call is then answered in full.
+- Reading requests and spelling replies, the limits and timeouts, shutdown, and that accepted calls are answered however a client's input ends. test/last_line.stet cuts a conversation at every byte. test/run.stet runs the examples above and the largest sizes on the built server.
+- The room that's kept in memory, which is an estimate. test/memory.stet finds the least memory that accepts each kind of call, and checks that every accepted call is then answered in full. test/listings.stet does that with late readers, and test/crowds.stet and test/every_crowd.stet with crowds. test/full.stet checks who's let in.
 - That a chain of `after_drop` funnels stops taking more memory once it's deeper than any history is long.
 - The made-up histories. The proofs hold for whatever those are.
 
