@@ -978,3 +978,65 @@ test "a connection that has sent a lot at once ends as any other does" with scen
     }
   })
 }
+
+test "with no visitors, a funnel is done at once, and its groups are empty" with scenarios {
+  with_server(visitors: 0, () => {
+    replies = call("ann", funnel_request(1, funnel_a))
+    [:accepted(_), :done(totals)] = replies else panic("wrong replies")
+    expect totals.searched == 0 and totals.total == 0 and counts_of(totals) == [0, 0, 0, 0]
+    expect medians_of(totals) == [none, none, none, none]
+    expect losses_of(totals) == "- 0/0/0/0 0/0/0/0 0/0/0/0"
+
+    [:accepted(_), :members(listing)] =
+      call("ann", members(2, handles_in(replies).dropped_out)) else panic("wrong replies")
+    expect listing.total == 0 and listing.visitors.is_empty() and not listing.more
+    expect ask("ann", `{"op":"history","id":3,"visitor":0}`) == "refused 3 unknown_visitor"
+  })
+}
+
+test "a null time limit or limit counts as left out, but a null unless is refused" with scenarios {
+  with_server(portion: "20000", visitors: 6000, () => {
+    replies = call("ann", funnel_request(1, funnel_a.replace("604800", "null")))
+    expect counts_of(last_totals(replies)) == [3598, 2396, 1394, 696]
+
+    [:accepted(_), :members(listing)] = call(
+      "ann",
+      members(2, handles_in(replies).dropped_out, `,"limit":null`),
+    ) else panic("wrong replies")
+    expect listing.total == 2902 and listing.visitors.size == 2902 and not listing.more
+    expect ask("ann", funnel_request(3, funnel_a.replace(`["cancel_trial"]`, "null")))
+      == "refused 3 bad_request"
+  })
+}
+
+test "a bad request is refused before an id in use, and that before an unknown group"
+    with scenarios {
+  with_owners_server(() => {
+    _ = finish_a()
+    pay = one_step("pay")
+    expect ask("ann", funnel_request(1, pay + because("late"))) == "refused 1 bad_request"
+    expect ask("ann", funnel_request(1, pay + among("nonsense"))) == "refused 1 id_in_use"
+    expect ask("ann", funnel_request(2, pay + among("nonsense"))) == "refused 2 unknown_group"
+  })
+}
+
+test "a finished listing keeps nothing, so its id is free" with scenarios {
+  with_owners_server(() => {
+    [:accepted(_), :members(listing)] =
+      call("ann", members(-7, finish_a().dropped_out, `,"limit":3`)) else panic("wrong replies")
+    expect listing.id == -7 and listing.visitors == [2, 3, 5]
+    expect ask("ann", release(-7)) == "refused -7 nothing_to_release"
+    expect ask("ann", cancel(-7)) == "refused -7 nothing_to_cancel"
+
+    replies = call("ann", funnel_request(-7, one_step("pay")))
+    expect outline(replies[..1]) == "accepted -7" and counts_of(last_totals(replies)) == [927]
+  })
+}
+
+test "a date in quotes is accepted only from 2^53 up" with scenarios {
+  with_owners_server(() => {
+    expect ask("ann", funnel_request(1, one_step("pay") + `,"from":"9007199254740991"`))
+      == "refused 1 bad_request"
+    expect count_one_step(one_step("pay") + `,"from":"9007199254740992"`) == (6000, 0, none)
+  })
+}

@@ -148,3 +148,20 @@ test "events and error codes are spelled as README.md says" {
     == "bad_request group_canceled id_in_use idle line_too_long nothing_to_cancel "
       + "nothing_to_release server_full shutting_down too_many_calls unknown_group unknown_visitor"
 }
+
+test "any number field may be in quotes from 2^53 up, and not below" {
+  request = each(
+    `{"op":"cancel","id":N}`,
+    `{"op":"history","id":7,"visitor":N}`,
+    `{"op":"members","id":7,"group":"9f","limit":N}`,
+    `{"op":"funnel","id":7,"from":N,"steps":[{"event":"pay"}]}`,
+    `{"op":"funnel","id":7,"within_seconds":N,"steps":[{"event":"pay"}]}`,
+    `{"op":"funnel","id":7,"from":0,"steps":[{"event":"pay","within_seconds":N}]}`,
+  )
+  expect parse_request(request.replace("N", `"9007199254740992"`))
+    == parse_request(request.replace("N", "9007199254740992"))
+  expect parse_request(request.replace("N", `"9007199254740991"`)) fails Problem {
+    code: :bad_request,
+    ..,
+  }
+}
