@@ -5,6 +5,7 @@ import tasks
 import server/listener
 import ./dataset { Dataset, VisitorCount }
 import ./registry { Groups }
+import ./room { Rooms }
 import ./session { PortionSize }
 import ./talk
 
@@ -30,7 +31,7 @@ fn main() {
 
   Options { listen: address, visitors, seed, portion, pause } = cli.read<Options>("funnels")
   settings = talk.Settings { source: Dataset { seed, visitors }, portion_size: portion, pause }
-  with Groups = registry.new() {
+  with Groups = registry.new(), Rooms = room.new_ledger() {
     has_listened = listener.serve(
       address.host,
       address.port,

@@ -26,8 +26,6 @@ data Client { tokens: Map<CallId, Token> = Map(), notices: List<Notice> = [] }
 pub type Registry {
   promises: Table<Token, Promise> = Table(),
   clients: Table<ClientId, Client> = Table(),
-  room: Table<ClientId, Int> = Table(),    // The bytes of memory that are kept for each client.
-  pub readonly room_for_clients: Int = 0,  // The sum of those.
   clients_so_far: Int = 0,
   pub readonly unfinished_groups: Int = 0,  // A funnel has one for each step, and one overall.
   pub readonly unfinished_funnels: Int = 0,
@@ -52,7 +50,6 @@ pub type Registry {
 fn Registry.visit_tables(edit self, edit visitor: Visitor) {
   @promises.visit(edit visitor)
   @clients.visit(edit visitor)
-  @room.visit(edit visitor)
 }
 
 pub fn new() -> SharedState<Registry> { shared_state.new(Registry {}, Registry.visit_tables) }
@@ -187,16 +184,6 @@ pub fn Registry.leave(edit self, edit tx: Tx, client: ClientId) {
   }
 
   @clients.remove(client)
-  @room_for_clients -= @room_for(client)
-  @room.remove(client)
-}
-
-pub fn Registry.room_for(self, client: ClientId) -> Int { @room.get(client) else 0 }
-
-// Keeps this much memory for the client, in place of what was kept before.
-pub fn Registry.keep_room(edit self, client: ClientId, bytes: Int) {
-  @room_for_clients += bytes - @room_for(client)
-  @room.put(client, bytes)
 }
 
 // Promises a call's groups, under a token that's never been used.

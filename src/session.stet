@@ -10,7 +10,7 @@ import ./protocol {
   Reason, Reply, Request, Totals,
 }
 import ./registry { ClientId, Groups, Notice, Registry }
-import ./room
+import ./room { Demand, Room }
 import ./search { Search }
 import ./trails { Trail }
 
@@ -29,7 +29,7 @@ pub unique type Session {
   client: ClientId,
   source: Dataset,
   portion_size: PortionSize,
-  pub readonly has_large_buffers: Bool = false,
+  pub room: Room,
   waiting: List<Waiting> = [],
   running: Deque<Running> = Deque(),
   finished: Set<CallId> = Set(),  // These funnels keep their ids until their groups are released.
@@ -65,7 +65,8 @@ spec fn Running.begins(self, id: CallId, question: Question, group: Group, trail
 
 pub fn Session.new(source: Dataset, portion_size: PortionSize) -> Session {
   client = shared_state.change(Groups, (state, _) => state.join())
-  var session = Session { client, source, portion_size }
+  room = Room(client, source.visitors, portion_size)
+  var session = Session { client, source, portion_size, room }
   session.update_room()
   session
 }
@@ -130,7 +131,7 @@ fn Session.start_funnel(edit self, request: FunnelRequest) -> Reply fails Reason
 
   steps = request.steps.size
   new_question = Question.funnel(request.question())
-  if not @has_memory_for(new_question) { fail Reason.server_full }
+  if not @room.admits(new_question.demand()) { fail Reason.server_full }
 
   // A call's own handles are made after it has named its group, so no calls can wait in a circle.
   @start(request.id, request.about(), new_question)
@@ -144,98 +145,14 @@ fn Session.start_funnel(edit self, request: FunnelRequest) -> Reply fails Reason
   })
 }
 
-// Returns the memory that's kept for all connections, and for their unfinished funnels and one more
-// of this many steps.
-fn room_kept(source: Dataset, new_steps: Size? = none) -> Int {
-  shared_state.read(Groups, state => {
-    funnels = state.unfinished_funnels + if new_steps is none { 0 } else { 1 }
-    groups = state.unfinished_groups + (new_steps.map(steps => steps + 1) else 0)
-    room.for_groups(source.visitors, funnels, groups) + state.room_for_clients
-  })
-}
-
-pub fn has_room_for_newcomer(source: Dataset) -> Bool {
-  room.fits(room_kept(source) + room.for_small_buffers)
-}
-
-fn Session.own_room(self) -> Int { shared_state.read(Groups, state => state.room_for(@client)) }
-
-fn Session.has_memory_for(self, question: Question) -> Bool {
-  new_steps = if question is :funnel(asked) { some(asked.steps.size) } else { none }
-  more = room.for_large_buffers + @room_for_portion(question) - @own_room()
-  spare = room.for_newcomers(shared_state.read(Groups, state => state.unfinished_funnels))
-  room.fits(room_kept(@source, new_steps) + max(more, 0) + spare)
-}
-
-// Keeps room for large buffers from now on, or returns false if there's none.
-pub fn Session.grow_buffers(edit self) -> Bool {
-  more = room.for_large_buffers - @own_room()
-  if more > 0 and not room.fits(room_kept(@source) + more) { return false }
-  @has_large_buffers = true
-  @update_room()
-  true
-}
-
-pub fn Session.shrink_buffers(edit self) {
-  @has_large_buffers = false
-  @update_room()
-}
-
-// A call that hasn't begun may turn out to be about everyone.
-fn Session.room_for_portion(self, question: Question) -> Int {
-  visitors = min(@portion_size, @source.visitors)
-  match question {
-    :funnel(_) => room.for_search(visitors)
-    :members(limit) => room.for_listing(min(visitors, limit else visitors))
-  }
-}
-
-// With room for large buffers, nothing that a connection sends can find it short. So it has that
-// while it has calls to lose, or groups that take more than the buffers would.
-fn Session.room_needed(self) -> Int {
-  if @has_unfinished_calls() { return room.for_large_buffers + @room_for_largest_portion() }
-
-  has_large_groups = @finished.size * @source.visitors >= room.for_large_buffers
-  if @has_large_buffers or has_large_groups {
-    room.for_large_buffers
-  } else {
-    room.for_small_buffers
-  }
-}
-
-// A connection holds one portion at a time, while it's searched or until the client has read it.
-fn Session.room_for_largest_portion(self) -> Int {
-  waiting = @waiting.map(call => @room_for_portion(call.question))
-  running = @running.map(call => match call.work {
-    :searching(_) => room.for_search(min(@portion_size, @source.visitors))
-    :listing(scan, wanted) => room.for_listing(min(@portion_size, wanted - scan.taken))
-  })
-
-  (waiting + running).max() else 0
-}
-
-// Tells the registry how much room to keep for this connection. That leaves none for the replies of
-// an earlier turn, so they have to be sent first.
-pub fn Session.update_room(edit self) {
-  // Empty lists would hold on to the memory of the most calls that they ever had.
-  if not @has_unfinished_calls() {
-    @waiting = []
-    @running = Deque()
-  }
-
-  bytes = @room_needed()
-  if bytes != @own_room() {
-    shared_state.change(Groups, (state, _) => state.keep_room(@client, bytes))
-  }
-}
-
 fn Session.start_members(edit self, request: MembersRequest) -> Reply fails Reason {
   claim before Session.start(_, _, about, _) {
     about is some(chosen) and chosen.handle == request.group and chosen.reason == request.reason
   }
 
-  if not @has_memory_for(:members(request.limit)) { fail Reason.server_full }
-  @start(request.id, request.about(), :members(request.limit))
+  question = Question.members(request.limit)
+  if not @room.admits(question.demand()) { fail Reason.server_full }
+  @start(request.id, request.about(), question)
   :accepted(Accepted { id: request.id })
 }
 
@@ -296,6 +213,7 @@ fn Session.history(self, request: HistoryRequest) -> Reply fails Reason {
 fn Session.cancel(edit self, id: CallId) -> Reply fails Reason {
   if not @is_unfinished(id) { fail Reason.nothing_to_cancel }
   @forget(id)
+  @free_empty_lists()
   :canceled(CallRef { id })
 }
 
@@ -327,6 +245,14 @@ fn Session.forget(edit self, id: CallId) {
   @running.retain(call => call.id != id)
   @finished.swap_remove(id)
   shared_state.change(Groups, (state, tx) => state.withdraw(edit tx, @client, id))
+}
+
+// Empty lists would hold on to the memory of the most calls that they ever had.
+fn Session.free_empty_lists(edit self) {
+  if not @has_unfinished_calls() {
+    @waiting = []
+    @running = Deque()
+  }
 }
 
 fn Session.check_unused(self, id: CallId) fails Reason {
@@ -362,6 +288,7 @@ pub fn Session.take_turn(edit self) -> List<Reply> fails search.Interrupted {
   }
 
   if @running.pop_front() is some(call) { replies.push(@advance(call)) }
+  @free_empty_lists()
   replies
 }
 
@@ -499,4 +426,26 @@ fn Session.list_portion(edit self, id: CallId, take scan: Scan, wanted: Size) ->
   }
 
   :members(members)
+}
+
+// Keeps room for the calls as they are now. That leaves none for the replies of an earlier turn, so
+// they have to be sent first.
+pub fn Session.update_room(edit self) {
+  waiting = @waiting.map(call => call.question.demand())
+  running = @running.map(call => call.work.demand())
+  @room.keep_for_calls(waiting + running, @finished.size)
+}
+
+fn Question.demand(self) -> Demand {
+  match self {
+    :funnel(asked) => :funnel(asked.steps.size)
+    :members(limit) => :listing(limit)
+  }
+}
+
+fn Work.demand(self) -> Demand {
+  match self {
+    :searching(work) => :funnel(work.question.steps.size)
+    :listing(scan, wanted) => :listing(wanted - scan.taken)
+  }
 }

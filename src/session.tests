@@ -3,6 +3,9 @@ import ./funnel { Step }
 import ./plain
 import ./protocol { Problem }
 import ./reasons { DropReason }
+import ./room { Rooms }
+
+with Groups = registry.new(), Rooms = room.new_ledger()
 
 const source = Dataset { seed: 5, visitors: 12 }
 const portion_size = 5
@@ -83,7 +86,7 @@ fn notice_tokens(client: ClientId) -> List<Token> {
 }
 
 fn room_kept_for(session: Session) -> Int {
-  shared_state.read(Groups, state => state.room_for(session.client))
+  shared_state.read(Rooms, ledger => ledger.kept_for(session.client))
 }
 
 fn refusal(reason: Reason, id: CallId) -> Reply { :refused(reason.problem(id)) }
@@ -237,7 +240,7 @@ fn World.act(edit self, client: Few, action: Action) {
     expect notice_tokens(each_session.client).sorted() == @ended_waits(owner)
   }
 
-  expect shared_state.read(Groups, state => state.room_for_clients)
+  expect shared_state.read(Rooms, ledger => ledger.total)
     == @sessions.sum(each_session => room_kept_for(each_session))
 
   // The memory that's set aside is for exactly the unfinished funnels.
@@ -248,7 +251,7 @@ fn World.act(edit self, client: Few, action: Action) {
 
 test "sessions agree with a plain list of calls, and leave none waiting" (
   actions: [(Few, Action); 40],
-) with Groups = registry.new() {
+) {
   var world = World { sessions: List.filled_by(3, _ => Session(source, portion_size)) }
   for (client, action) in actions { world.act(client, action) }
 
@@ -267,7 +270,7 @@ test "the questions have different groups" {
 }
 
 // Otherwise the limit on a connection's calls wouldn't limit its notices.
-test "a canceled wait leaves no notice" with Groups = registry.new() {
+test "a canceled wait leaves no notice" {
   var world = World { sessions: List.filled_by(3, _ => Session(source, portion_size)) }
   world.act(0, :ask(0, 0))
   world.act(1, :list(0, Pick { funnels_back: 0, depth: none }))

@@ -6,7 +6,7 @@ import server/listener { Connection, EndReason }
 import server/slots
 import ./dataset { Dataset }
 import ./protocol { Reason, Reply }
-import ./registry { Registry }
+import ./room { Ledger }
 import ./session { PortionSize, Session }
 
 const max_line_size = 16 << 10
@@ -29,7 +29,7 @@ pub data Settings { source: Dataset, portion_size: PortionSize, pause: Duration 
 
 // This always ends in a failure, so that `send_goodbye` closes the connection.
 pub fn handle_connection(edit connection: Connection, settings: Settings) {
-  if not session.has_room_for_newcomer(settings.source) { fail EndReason.full }
+  if not room.admits_newcomer(settings.source.visitors) { fail EndReason.full }
 
   var calls = Session(settings.source, settings.portion_size)
   take_requests(edit connection, edit calls, settings.pause) catch ending {
@@ -74,7 +74,8 @@ fn take_requests(edit connection: Connection, edit calls: Session, pause: Durati
 
     unsent += reply.size
     if unsent >= max_unsent {
-      if not calls.has_large_buffers and Net.unacked_bytes(connection.socket) > max_small_backlog {
+      if not calls.room.has_large_buffers
+          and Net.unacked_bytes(connection.socket) > max_small_backlog {
         grow_buffers(edit calls)
       }
 
@@ -88,19 +89,19 @@ fn take_requests(edit connection: Connection, edit calls: Session, pause: Durati
 // has sent more at once than there's room for.
 fn next_line(edit connection: Connection, edit calls: Session) -> List<u8>? {
   // The listener frees an empty buffer after a second of quiet.
-  if calls.has_large_buffers and connection.buffered_size() == 0 {
+  if calls.room.has_large_buffers and connection.buffered_size() == 0 {
     outcome = connection.wait_for_input_or(calls.work_added(), 2s, () => calls.has_work())
-    if outcome is :timed_out { calls.shrink_buffers() }
+    if outcome is :timed_out { calls.room.shrink_buffers() }
   }
 
   loop {
-    max_size = if calls.has_large_buffers { max_line_size } else { max_small_input }
+    max_size = if calls.room.has_large_buffers { max_line_size } else { max_small_input }
     line = connection.read_line_or(
       max_size,
       calls.work_added(),
       () => calls.has_work(),
     ) catch :too_long {
-      if calls.has_large_buffers { fail EndReason.too_long }
+      if calls.room.has_large_buffers { fail EndReason.too_long }
       grow_buffers(edit calls)
       continue
     }
@@ -112,7 +113,7 @@ fn next_line(edit connection: Connection, edit calls: Session) -> List<u8>? {
 }
 
 fn grow_buffers(edit calls: Session) {
-  if not calls.has_large_buffers and not calls.grow_buffers() { fail EndReason.full }
+  if not calls.room.has_large_buffers and not calls.room.grow_buffers() { fail EndReason.full }
 }
 
 // Once the sending side has closed, whatever follows the last newline is a line too.
@@ -129,7 +130,7 @@ fn answer(edit calls: Session, line: [u8]) -> Reply {
 
 fn work(edit connection: Connection, edit calls: Session, pause: Duration) {
   // The room for a turn's replies is given back only once they've been sent.
-  claim before Registry.keep_room(_, _, _) { Connection.flush returned _ }
+  claim before Ledger.keep(_, _, _) { Connection.flush returned _ }
 
   replies = calls.take_turn() catch _ { fail EndReason.draining }
   for reply in take replies { connection.send(reply.line()) }
