@@ -97,21 +97,21 @@ fn fits(visitors: Int, more: Int, new_steps: Size? = none) -> Bool {
 
 pub fn admits_newcomer(visitors: Int) -> Bool { fits(visitors, for_small_buffers) }
 
-// One connection's room, which is given back however the connection ends.
+// One connection's room, which is kept until `give_back`.
 pub unique type Room {
   client: ClientId,
   visitors: Int,
   portion_size: Int,
   for_calls: Int = 0,  // What its calls need, including any large buffers.
   pub readonly has_large_buffers: Bool = false,
-} cleanup give_back(client)
+}
 
 // It keeps nothing until the first `keep_for_calls`.
 pub fn Room.new(client: ClientId, visitors: Int, portion_size: Int) -> Room {
   Room { client, visitors, portion_size: min(portion_size, visitors) }
 }
 
-fn give_back(client: ClientId) {
+pub fn give_back(client: ClientId) {
   shared_state.change(Rooms, (ledger, _) => ledger.forget(client))
 }
 
@@ -130,10 +130,14 @@ pub fn Room.admits(self, call: Demand) -> Bool {
 // With room for large buffers, nothing that a connection sends can find it short. So it has that
 // while it has calls to lose, or groups that take more than the buffers would.
 pub fn Room.keep_for_calls(edit self, unfinished: [Demand], finished_funnels: Int) {
-  largest_portion = unfinished.map(call => call.for_portion(@portion_size)).max()
+  var largest_portion = 0
+  for call in unfinished {
+    largest_portion = max(largest_portion, call.for_portion(@portion_size))
+  }
+
   has_large_groups = size_of_finished(@visitors, finished_funnels) >= for_large_buffers
-  @for_calls = if largest_portion is some(portion) {
-    for_large_buffers + portion
+  @for_calls = if not unfinished.is_empty() {
+    for_large_buffers + largest_portion
   } else if has_large_groups {
     for_large_buffers
   } else {

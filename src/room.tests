@@ -1,6 +1,6 @@
 with Groups = registry.new(), Rooms = new_ledger()
 
-test "a connection keeps room for its largest portion, and gives it all back when it ends" {
+test "a connection keeps room for its largest portion, and gives it all back" {
   var room = Room(ClientId(1), visitors: 5000, portion_size: 20_000)
   room.keep_for_calls([:listing(10), :funnel(4), :listing(none)], finished_funnels: 0)
   expect room.kept() == for_large_buffers + 150 * 5000
@@ -8,7 +8,7 @@ test "a connection keeps room for its largest portion, and gives it all back whe
   room.keep_for_calls([:listing(10)], finished_funnels: 0)
   expect room.kept() == for_large_buffers + 1024 + 48 * 10
 
-  _ = take room
+  give_back(room.client)
   expect shared_state.read(Rooms, ledger => ledger.total == 0 and ledger.by_client.is_empty())
 }
 

@@ -24,7 +24,8 @@ type Work = searching(Search) | listing(scan: Scan, wanted: Size)
 data Waiting { id: CallId, about: Selection, question: Question }
 data Running { id: CallId, work: Work }
 
-// However the connection ends, its groups are withdrawn, so nobody is left waiting for them.
+// However the connection ends, its groups are withdrawn, so nobody is left waiting for them, and
+// its room is given back.
 pub unique type Session {
   client: ClientId,
   source: Dataset,
@@ -73,6 +74,7 @@ pub fn Session.new(source: Dataset, portion_size: PortionSize) -> Session {
 
 fn leave(client: ClientId) {
   shared_state.change(Groups, (state, tx) => state.leave(edit tx, client))
+  room.give_back(client)
 }
 
 // Returns the request's first reply. A request that's refused changes nothing.
@@ -431,9 +433,9 @@ fn Session.list_portion(edit self, id: CallId, take scan: Scan, wanted: Size) ->
 // Keeps room for the calls as they are now. That leaves none for the replies of an earlier turn, so
 // they have to be sent first.
 pub fn Session.update_room(edit self) {
-  waiting = @waiting.map(call => call.question.demand())
-  running = @running.map(call => call.work.demand())
-  @room.keep_for_calls(waiting + running, @finished.size)
+  var unfinished = @running.map(call => call.work.demand())
+  for call in @waiting { unfinished.push(call.question.demand()) }
+  @room.keep_for_calls(unfinished, @finished.size)
 }
 
 fn Question.demand(self) -> Demand {
