@@ -34,12 +34,12 @@ pub spec fn Funnel.is_valid(self, events: [Event], after: Size?, attempt: [Size]
 }
 
 // The funnel's own time limit and disqualifying events don't apply yet.
-spec fn Funnel.may_begin(self, events: [Event], after: Size?, to: Int) -> Bool {
+spec fn Funnel.may_begin(self, events: [Event], after: Size?, position: Int) -> Bool {
   if @from is none and after is none { return true }
   @steps.size > 0
-    and @sees(events, after, to)
-    and not exceeds(events[to].at - @origin(events, after), @steps[0].within_seconds)
-    and every earlier in 0..to {
+    and @sees(events, after, position)
+    and not exceeds(events[position].at - @origin(events, after), @steps[0].within_seconds)
+    and every earlier in 0..position {
       not (@sees(events, after, earlier) and @steps[0].unless.has(events[earlier].kind))
     }
 }
@@ -50,18 +50,20 @@ spec fn Funnel.sees(self, events: [Event], after: Size?, position: Int) -> Bool 
     and not (@from is some(date) and events[position].at < date)
 }
 
-// The second that a first step's delay and time limit count from.
+// The second that a first step's delay and time limit count from. This specifies `start_time`, and
+// is kept apart from it, so that one slip can't change both.
 pub spec fn Funnel.origin(self, events: [Event], after: Size?) -> Int {
   if @from is some(date) { return date }
   last_step = after else return 0
   events.get(last_step)?.at else 0
 }
 
-spec fn Funnel.may_follow(self, events: [Event], step: Int, from: Int, to: Int) -> Bool {
+// Says that the event at `position` may be this step, if the one at `previous` was the step before.
+spec fn Funnel.may_follow(self, events: [Event], step: Int, previous: Int, position: Int) -> Bool {
   0 <= step < @steps.size
-    and 0 <= from < to < events.size
-    and not exceeds(events[to].at - events[from].at, @steps[step].within_seconds)
-    and every between in from + 1..to {
+    and 0 <= previous < position < events.size
+    and not exceeds(events[position].at - events[previous].at, @steps[step].within_seconds)
+    and every between in previous + 1..position {
       not @unless.has(events[between].kind) and not @steps[step].unless.has(events[between].kind)
     }
 }
@@ -237,7 +239,8 @@ fn Funnel.can_begin(self, events: [Event], after: Size?, position: Size) -> Bool
     and not events[first..position].any(event => start <= event.at and step.unless.has(event.kind))
 }
 
-// Returns the second that the first step counts from, or none in a search of a whole history.
+// Returns the second that the first step counts from, or none in a search of a whole history. The
+// claims check it against `origin`, which is 0 in that case.
 pub fn Funnel.start_time(self, events: [Event], after: Size?) -> Seconds? {
   @from else events[try after].at
 }

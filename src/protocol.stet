@@ -82,9 +82,9 @@ pub data Accepted { id: CallId, dropped_out: Handle? = none, stopped_before: Lis
 pub data Totals { id: CallId, searched: Int, total: Int, steps: List<StepTotal> }
 pub data Members { id: CallId, total: Int, visitors: List<Size>, more: Bool }
 pub data HistoryReply { id: CallId, events: List<Event> }
-pub data Problem { id: CallId?, code: Reason, message: Text }
+pub data Problem { id: CallId?, code: ErrorCode, message: Text }
 
-pub table Reason     | message: Str {
+pub table ErrorCode  | message: Str {
   bad_request        | "a request is one JSON object on one line"
   unknown_visitor    | "no visitor has that number"
   id_in_use          | "another call on this connection has that id"
@@ -99,7 +99,7 @@ pub table Reason     | message: Str {
   line_too_long      | "the request is too long"
 }
 
-pub fn Reason.problem(self, id: CallId?) -> Problem {
+pub fn ErrorCode.problem(self, id: CallId?) -> Problem {
   Problem { id, code: self, message: @message }
 }
 
@@ -117,7 +117,7 @@ pub fn parse_request(line: [u8]) -> Request fails Problem {
   }
 
   // The decoder skips a byte order mark.
-  if ends_connection(line) { fail Reason.bad_request.problem(request.id()) }
+  if ends_connection(line) { fail ErrorCode.bad_request.problem(request.id()) }
 
   if request.misplaced_field() is some(message) {
     fail Problem { id: request.id(), code: :bad_request, message }

@@ -144,7 +144,7 @@ test "events and error codes are spelled as README.md says" {
   expect EventKind.all.map(kind => kind.name).join(" ")
     == "visit_site view_pricing start_trial create_project invite_teammate hit_error "
       + "contact_support cancel_trial pay"
-  expect Reason.all.map(reason => reason.name).sorted().join(" ")
+  expect ErrorCode.all.map(code => code.name).sorted().join(" ")
     == "bad_request group_canceled id_in_use idle line_too_long nothing_to_cancel "
       + "nothing_to_release server_full shutting_down too_many_calls unknown_group unknown_visitor"
 }

@@ -214,15 +214,17 @@ pub fn Search.totals(self) -> List<StepTotal> {
   })
 }
 
-fn Search.attempt_of(self, visitor: Size) -> Attempt {
+// These three never run, and only serve the claims of `dropouts`. A search itself goes by `follow`.
+// As spec functions, they'd need a proof that making up a history can't overflow.
+fn Search.claimed_attempt(self, visitor: Size) -> Attempt {
   history = @source.history(visitor)
   @question.furthest_attempt(history, last_step(@trail, history))
 }
 
-fn Search.depth_of(self, visitor: Size) -> Size { @attempt_of(visitor).size }
+fn Search.claimed_depth(self, visitor: Size) -> Size { @claimed_attempt(visitor).size }
 
-fn Search.reason_of(self, visitor: Size) -> DropReason? {
-  reason_for(@question, @source.history(visitor).events, @attempt_of(visitor))
+fn Search.claimed_reason(self, visitor: Size) -> DropReason? {
+  reason_for(@question, @source.history(visitor).events, @claimed_attempt(visitor))
 }
 
 // This is the only way to a search's groups, so nobody sees part of one.
@@ -233,20 +235,20 @@ pub fn Search.dropouts(self) -> Dropouts {
   claim result.stopped_before.size == @question.steps.size
   claim every depth, members in result.stopped_before {
     every visitor: Size {
-      members.has(visitor) == (@scan.group.has(visitor) and @depth_of(visitor) == depth)
+      members.has(visitor) == (@scan.group.has(visitor) and @claimed_depth(visitor) == depth)
     }
   }
 
   claim every visitor: Size {
     result.dropped_out.has(visitor)
-      == (@scan.group.has(visitor) and 0 < @depth_of(visitor) < @question.steps.size)
+      == (@scan.group.has(visitor) and 0 < @claimed_depth(visitor) < @question.steps.size)
   }
 
   claim result.by_reason.size == DropReason.all.size
   claim every reason: DropReason {
     every visitor: Size {
       result.by_reason[Int(reason)].has(visitor)
-        == (@scan.group.has(visitor) and @reason_of(visitor) == reason)
+        == (@scan.group.has(visitor) and @claimed_reason(visitor) == reason)
     }
   }
 
@@ -254,12 +256,12 @@ pub fn Search.dropouts(self) -> Dropouts {
   claim every visitor: Size {
     if result.dropped_out.has(visitor) {
       last_step(result.trail, @source.history(visitor)) is some(position)
-        and position == @attempt_of(visitor).last()
+        and position == @claimed_attempt(visitor).last()
     }
   }
 
-  prove every entry in @tally.counted { entry.depth == @depth_of(entry.visitor) }
-  prove every entry in @tally.counted { entry.reason == @reason_of(entry.visitor) }
+  prove every entry in @tally.counted { entry.depth == @claimed_depth(entry.visitor) }
+  prove every entry in @tally.counted { entry.reason == @claimed_reason(entry.visitor) }
 
   // Each funnel in a trail uses up one of a member's events. So only an empty group's trail could
   // grow without limit, and nobody needs that one.

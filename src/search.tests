@@ -39,6 +39,14 @@ table seconds_of(limit: Limit) -> Seconds {
   :days    => 300_000
 }
 
+fn step_of(drawn: DrawnStep) -> Step {
+  Step {
+    event: event_of(drawn.kind),
+    within_seconds: drawn.limit.map(seconds_of),
+    unless: events_of(drawn.unless),
+  }
+}
+
 test "any search of any group agrees with the plain answer" (
   seed: Int,
   left_out: List<u8>,
@@ -48,13 +56,9 @@ test "any search of any group agrees with the plain answer" (
   source = Dataset { seed, visitors: 40 }
   visitors = plain.everyone(source).filter(visitor => not left_out.has(u8(visitor)))
 
-  // A first step can't have limits, so the funnel takes those.
+  // With no date or trail to count from, a first step can't have limits, so the funnel takes those.
   question = Funnel {
-    steps: [Step { event: event_of(first.kind) }] + later.map(step => Step {
-      event: event_of(step.kind),
-      within_seconds: step.limit.map(seconds_of),
-      unless: events_of(step.unless),
-    }),
+    steps: [Step { event: event_of(first.kind) }] + later.map(step_of),
     within_seconds: first.limit.map(seconds_of),
     unless: events_of(first.unless),
   }
@@ -98,11 +102,7 @@ type Week = Int where 0 <= it <= 9
 fn Link.question(self) -> Funnel {
   drawn: List<DrawnStep> = if @second is some(step) { [@first, step] } else { [@first] }
   Funnel {
-    steps: drawn.map(step => Step {
-      event: event_of(step.kind),
-      within_seconds: step.limit.map(seconds_of),
-      unless: events_of(step.unless),
-    }) + [Step { event: :pay }],
+    steps: drawn.map(step_of) + [Step { event: :pay }],
     within_seconds: @limit.map(seconds_of),
     unless: events_of(@unless),
     from: if @from_week is some(week) { week * 604_800 } else { none },

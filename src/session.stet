@@ -7,7 +7,7 @@ import ./groups { Group, Scan }
 import ./handles { Handle, Selection, Token }
 import ./protocol {
   Accepted, CallId, CallRef, FunnelRequest, HistoryReply, HistoryRequest, Members, MembersRequest,
-  Reason, Reply, Request, Totals,
+  ErrorCode, Reply, Request, Totals,
 }
 import ./registry { ClientId, Groups, Notice, Registry }
 import ./room { Demand, Room }
@@ -84,12 +84,12 @@ pub fn Session.answer(edit self, request: Request) -> Reply {
     client == old @client and request is :cancel(named) | :release(named) and call == named.id
   }
 
-  reply = @carry_out(request) catch reason { return :refused(reason.problem(request.id())) }
+  reply = @carry_out(request) catch code { return :refused(code.problem(request.id())) }
   @update_room()
   reply
 }
 
-fn Session.carry_out(edit self, request: Request) -> Reply fails Reason {
+fn Session.carry_out(edit self, request: Request) -> Reply fails ErrorCode {
   match request {
     :funnel(asked) => @start_funnel(asked)
     :members(asked) => @start_members(asked)
@@ -99,7 +99,7 @@ fn Session.carry_out(edit self, request: Request) -> Reply fails Reason {
   }
 }
 
-fn Session.start_funnel(edit self, request: FunnelRequest) -> Reply fails Reason {
+fn Session.start_funnel(edit self, request: FunnelRequest) -> Reply fails ErrorCode {
   // The question that's taken on is the one that was asked.
   claim before Session.start(_, id, about, question) {
     id == request.id
@@ -133,7 +133,7 @@ fn Session.start_funnel(edit self, request: FunnelRequest) -> Reply fails Reason
 
   steps = request.steps.size
   new_question = Question.funnel(request.question())
-  if not @room.admits(new_question.demand()) { fail Reason.server_full }
+  if not @room.admits(new_question.demand()) { fail ErrorCode.server_full }
 
   // A call's own handles are made after it has named its group, so no calls can wait in a circle.
   @start(request.id, request.about(), new_question)
@@ -147,19 +147,19 @@ fn Session.start_funnel(edit self, request: FunnelRequest) -> Reply fails Reason
   })
 }
 
-fn Session.start_members(edit self, request: MembersRequest) -> Reply fails Reason {
+fn Session.start_members(edit self, request: MembersRequest) -> Reply fails ErrorCode {
   claim before Session.start(_, _, about, _) {
     about is some(chosen) and chosen.handle == request.group and chosen.reason == request.reason
   }
 
   question = Question.members(request.limit)
-  if not @room.admits(question.demand()) { fail Reason.server_full }
+  if not @room.admits(question.demand()) { fail ErrorCode.server_full }
   @start(request.id, request.about(), question)
   :accepted(Accepted { id: request.id })
 }
 
 // Takes on a call about a group, or about everyone.
-fn Session.start(edit self, id: CallId, about: Selection?, question: Question) fails Reason {
+fn Session.start(edit self, id: CallId, about: Selection?, question: Question) fails ErrorCode {
   // It begins at once only on everyone, or on its pick of the groups that the registry gave.
   claim before Session.run(_, _, _, group, trail) {
     if about is some(chosen) {
@@ -182,13 +182,13 @@ fn Session.start(edit self, id: CallId, about: Selection?, question: Question) f
   }
 
   @check_unused(id)
-  if @waiting.size + @running.size + @finished.size >= max_calls { fail Reason.too_many_calls }
+  if @waiting.size + @running.size + @finished.size >= max_calls { fail ErrorCode.too_many_calls }
 
   selection = about else return @run(id, question, Group.everyone(@source.visitors), [])
   match shared_state.change(Groups, (state, _) => state.look_up(@client, selection.handle)) {
     :ready(dropouts) => @run(id, question, selection.pick(dropouts), selection.trail(dropouts))
     :pending => @waiting.push(Waiting { id, about: selection, question })
-    :unknown => fail Reason.unknown_group
+    :unknown => fail ErrorCode.unknown_group
   }
 }
 
@@ -206,21 +206,21 @@ fn Session.run(edit self, id: CallId, question: Question, group: Group, trail: T
   @running.push_back(Running { id, work })
 }
 
-fn Session.history(self, request: HistoryRequest) -> Reply fails Reason {
+fn Session.history(self, request: HistoryRequest) -> Reply fails ErrorCode {
   @check_unused(request.id)
-  if request.visitor >= @source.visitors { fail Reason.unknown_visitor }
+  if request.visitor >= @source.visitors { fail ErrorCode.unknown_visitor }
   :history(HistoryReply { id: request.id, events: @source.history(request.visitor).events })
 }
 
-fn Session.cancel(edit self, id: CallId) -> Reply fails Reason {
-  if not @is_unfinished(id) { fail Reason.nothing_to_cancel }
+fn Session.cancel(edit self, id: CallId) -> Reply fails ErrorCode {
+  if not @is_unfinished(id) { fail ErrorCode.nothing_to_cancel }
   @forget(id)
   @free_empty_lists()
   :canceled(CallRef { id })
 }
 
-fn Session.release(edit self, id: CallId) -> Reply fails Reason {
-  if not @finished.has(id) { fail Reason.nothing_to_release }
+fn Session.release(edit self, id: CallId) -> Reply fails ErrorCode {
+  if not @finished.has(id) { fail ErrorCode.nothing_to_release }
   @forget(id)
   :released(CallRef { id })
 }
@@ -257,8 +257,8 @@ fn Session.free_empty_lists(edit self) {
   }
 }
 
-fn Session.check_unused(self, id: CallId) fails Reason {
-  if @is_unfinished(id) or @finished.has(id) { fail Reason.id_in_use }
+fn Session.check_unused(self, id: CallId) fails ErrorCode {
+  if @is_unfinished(id) or @finished.has(id) { fail ErrorCode.id_in_use }
 }
 
 fn Session.is_unfinished(self, id: CallId) -> Bool {
@@ -346,7 +346,7 @@ fn Session.end_waits(edit self, notice: Notice) -> List<Reply> {
 
       for call in ended { @forget(call.id) }
 
-      ended.map(call => Reply.failed(Reason.group_canceled.problem(call.id)))
+      ended.map(call => Reply.failed(ErrorCode.group_canceled.problem(call.id)))
     }
   }
 }

@@ -89,7 +89,7 @@ fn room_kept_for(session: Session) -> Int {
   shared_state.read(Rooms, ledger => ledger.kept_for(session.client))
 }
 
-fn refusal(reason: Reason, id: CallId) -> Reply { :refused(reason.problem(id)) }
+fn refusal(code: ErrorCode, id: CallId) -> Reply { :refused(code.problem(id)) }
 
 fn World.start(
   edit self,
@@ -178,7 +178,7 @@ fn World.take_turn(edit self, client: Few) {
     // A call fails only if its own group was canceled, and otherwise waits until that's complete.
     expect parent_stage != :unfinished
     if parent_stage == :canceled {
-      expect reply == :failed(Reason.group_canceled.problem(id))
+      expect reply == :failed(ErrorCode.group_canceled.problem(id))
       call.stage = :canceled
     } else {
       expect reply == call.next_portion()
@@ -187,13 +187,13 @@ fn World.take_turn(edit self, client: Few) {
 }
 
 fn Call.next_portion(edit self) -> Reply {
-  from = @reported
+  first = @reported
   total = @visitors.size
-  @reported = min(from + portion_size, total)
+  @reported = min(first + portion_size, total)
   more = @reported < total
   question = @question else {
     if not more { @stage = :released }
-    return :members(Members { id: @id, total, visitors: @visitors[from..@reported], more })
+    return :members(Members { id: @id, total, visitors: @visitors[first..@reported], more })
   }
 
   steps = plain.totals(source, question, @visitors[..@reported], @after)

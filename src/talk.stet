@@ -12,7 +12,7 @@ import tasks
 import server/listener { Connection, EndReason }
 import server/slots
 import ./dataset { Dataset }
-import ./protocol { Reason, Reply }
+import ./protocol { ErrorCode, Reply }
 import ./room { Ledger }
 import ./session { PortionSize, Session }
 
@@ -184,7 +184,7 @@ fn finish_calls(edit connection: Connection, edit calls: Session, pause: Duratio
 }
 
 pub fn send_goodbye(socket: net.Conn, ending: EndReason) {
-  reason: Reason = match ending {
+  code: ErrorCode = match ending {
     :full => :server_full
     :draining => :shutting_down
     :idle => :idle
@@ -193,7 +193,7 @@ pub fn send_goodbye(socket: net.Conn, ending: EndReason) {
     :stopped(_) | :aborted => return
   }
 
-  _ = Net.write(socket, Reply.goodbye(reason.problem(none)).line())
+  _ = Net.write(socket, Reply.goodbye(code.problem(none)).line())
   if ending is not :draining { hang_up(socket) }
 }
 
