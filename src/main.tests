@@ -64,19 +64,21 @@ fn outline(replies: [Reply]) -> Text {
     .join(", ")
 }
 
-// Sends text, and sums up all that comes of it.
-fn ask(connection: Str, text: Str) -> Text { outline(send(connection, text) + receive(connection)) }
+// Sends text, and returns all that comes of it.
+fn ask(connection: Str, text: Str) -> List<Reply> { send(connection, text) + receive(connection) }
+
+fn history(id: Int, visitor: Int) -> Text {
+  "\{\"op\":\"history\",\"id\":{id},\"visitor\":{visitor}}"
+}
 
 fn cancel(id: Int) -> Text { "\{\"op\":\"cancel\",\"id\":{id}}" }
 
-const signup_steps = `[{"event":"start_trial"},{"event":"create_project"},{"event":"pay"}]`
+fn funnel(id: Int, fields: Str) -> Text { "\{\"op\":\"funnel\",\"id\":{id},{fields}}" }
 
-const signup_funnel = Funnel {
+const signup = `"steps":[{"event":"start_trial"},{"event":"create_project"},{"event":"pay"}]`
+
+const signup_question = Funnel {
   steps: [Step { event: :start_trial }, Step { event: :create_project }, Step { event: :pay }],
-}
-
-fn signup(id: Int, more: Str = "") -> Text {
-  "\{\"op\":\"funnel\",\"id\":{id},\"steps\":{signup_steps}{more}}"
 }
 
 // How many of `signup`'s steps someone took, worked out without the server's search.
@@ -98,22 +100,20 @@ fn counts_of(totals: Totals) -> List<Int> { totals.steps.map(step => step.visito
 test "a visitor's history can be read" with scenarios {
   with_server(() => {
     expected = Reply.history(HistoryReply { id: 1, events: sample.history(299).events })
-    expect send("ann", `{"op":"history","id":1,"visitor":299}`) == [expected]
-    expect send("ann", `{"op":"history","id":2,"visitor":300}`)
-      is [:refused(Problem { code: :unknown_visitor, .. })]
+    expect send("ann", history(1, 299)) == [expected]
+    expect send("ann", history(2, 300)) is [:refused(Problem { code: :unknown_visitor, .. })]
   })
 }
 
 test "the seed decides the histories that are read and searched" with scenarios {
   source = Dataset { seed: each(0, 2, 77, Int.max_value()), visitors: 300 }
   with_server(seed: source.seed, () => {
-    [:history(read)] =
-      send("ann", `{"op":"history","id":1,"visitor":7}`) else panic("wrong replies")
+    [:history(read)] = send("ann", history(1, 7)) else panic("wrong replies")
     expect read.events == source.history(7).events and read.events != sample.history(7).events
 
-    replies = send("ann", signup(1)) + receive("ann")
-    [.., :done(totals)] = replies else panic("it didn't finish")
-    expect totals.steps == plain.totals(source, signup_funnel, plain.everyone(source))
+    replies = ask("ann", funnel(1, signup))
+    expect last_totals(replies).steps
+      == plain.totals(source, signup_question, plain.everyone(source))
   })
 }
 
@@ -128,7 +128,7 @@ test "a mistake is refused, and another protocol is hung up on" with scenarios {
 
 test "a funnel streams its totals after each portion" with scenarios {
   with_server(() => {
-    replies = send("ann", signup(1)) + receive("ann")
+    replies = ask("ann", funnel(1, signup))
     [:accepted(_), :progress(first), :progress(second), :done(last)] =
       replies else panic("wrong replies")
     expect (first.searched, second.searched, last.searched, last.total) == (100, 200, 300, 300)
@@ -138,7 +138,7 @@ test "a funnel streams its totals after each portion" with scenarios {
 
 test "a connection's calls take turns" with scenarios {
   with_server(() => {
-    expect ask("ann", "{signup(1)}\n\n{signup(2)}\n{signup(1)}")
+    expect outline(ask("ann", "{funnel(1, signup)}\n\n{funnel(2, signup)}\n{funnel(1, signup)}"))
       == "accepted 1, accepted 2, refused 1 id_in_use, "
         + "progress 1, progress 2, progress 1, progress 2, done 1, done 2"
   })
@@ -146,16 +146,16 @@ test "a connection's calls take turns" with scenarios {
 
 test "a canceled call says no more, and only its own connection can cancel it" with scenarios {
   with_server(() => {
-    expect outline(send("ann", signup(1))) == "accepted 1, progress 1"
+    expect outline(send("ann", funnel(1, signup))) == "accepted 1, progress 1"
     expect outline(send("bob", cancel(1))) == "refused 1 nothing_to_cancel"
-    expect ask("ann", cancel(1)) == "canceled 1"
-    expect ask("ann", cancel(1)) == "refused 1 nothing_to_cancel"
+    expect outline(ask("ann", cancel(1))) == "canceled 1"
+    expect outline(ask("ann", cancel(1))) == "refused 1 nothing_to_cancel"
   })
 }
 
 test "a connection has at most 64 calls" with scenarios {
   with_server(() => {
-    replies = send("ann", List.filled_by(65, id => signup(id)).join("\n"))
+    replies = send("ann", List.filled_by(65, id => funnel(id, signup)).join("\n"))
     expect outline(replies[63..65]) == "accepted 63, refused 64 too_many_calls"
   })
 }
@@ -164,7 +164,7 @@ test "a client is told why its connection ends" with scenarios {
   with_server(() => {
     expect outline(send("long", "\{" + " ".repeat(20_000))) == "goodbye line_too_long"
 
-    _ = ask("quiet", signup(1))
+    _ = outline(ask("quiet", funnel(1, signup)))
     wait(1h)
     expect outline(receive("quiet")) == "goodbye idle"
   })
@@ -172,7 +172,7 @@ test "a client is told why its connection ends" with scenarios {
 
 test "a shutdown doesn't wait for a search" with scenarios {
   with_server(() => {
-    _ = send("ann", signup(1))
+    _ = send("ann", funnel(1, signup))
     since = checkpoint()
     send_sigterm()
     expect since.exit_codes() == [0]
@@ -199,7 +199,7 @@ fn release(id: Int) -> Text { "\{\"op\":\"release\",\"id\":{id}}" }
 
 // Asking `signup` again of its own dropouts finds all of them, and none who paid.
 fn expect_all_dropouts(replies: [Reply]) {
-  [.., :done(totals)] = replies else panic("it didn't finish")
+  totals = last_totals(replies)
   dropouts = visitors_where(depth => depth is 1 | 2).size
   expect totals.total == dropouts
   expect counts_of(totals) == [dropouts, visitors_where(depth => depth == 2).size, 0]
@@ -207,12 +207,12 @@ fn expect_all_dropouts(replies: [Reply]) {
 
 test "a call on an unfinished group waits for its full membership" with scenarios {
   with_server(() => {
-    handle = start("ann", signup(1))
-    expect outline(send("bob", signup(1, among(handle)))) == "accepted 1"
+    handle = start("ann", funnel(1, signup))
+    expect outline(send("bob", funnel(1, signup + among(handle)))) == "accepted 1"
     expect_all_dropouts(receive("bob"))
 
     // Now that it's finished, there's no wait.
-    replies = send("cy", signup(1, among(handle)))
+    replies = send("cy", funnel(1, signup + among(handle)))
     expect replies.size == 2
     expect_all_dropouts(replies + receive("cy"))
   })
@@ -220,34 +220,35 @@ test "a call on an unfinished group waits for its full membership" with scenario
 
 test "a call can wait for a group on its own connection" with scenarios {
   with_server(() => {
-    handle = start("ann", signup(1))
-    expect ask("ann", signup(2, among("{handle}.1"))) == "accepted 2, progress 1, done 1, done 2"
+    handle = start("ann", funnel(1, signup))
+    expect outline(ask("ann", funnel(2, signup + among("{handle}.1"))))
+      == "accepted 2, progress 1, done 1, done 2"
   })
 }
 
 test "canceling a group fails the whole chain of calls that wait for it" with scenarios {
   with_server(() => {
-    first = start("ann", signup(1))
-    second = start("bob", signup(2, among(first)))
-    third = start("bob", signup(3, among("{second}.0")))
-    _ = start("cy", signup(4, among(third)))
+    first = start("ann", funnel(1, signup))
+    second = start("bob", funnel(2, signup + among(first)))
+    third = start("bob", funnel(3, signup + among("{second}.0")))
+    _ = start("cy", funnel(4, signup + among(third)))
 
-    expect ask("ann", cancel(1)) == "canceled 1"
+    expect outline(ask("ann", cancel(1))) == "canceled 1"
     expect outline(receive("bob")) == "failed 2 group_canceled, failed 3 group_canceled"
     expect outline(receive("cy")) == "failed 4 group_canceled"
     for handle in [first, second, third] {
-      expect outline(send("cy", signup(4, among(handle)))) == "refused 4 unknown_group"
+      expect outline(send("cy", funnel(4, signup + among(handle)))) == "refused 4 unknown_group"
     }
   })
 }
 
 test "canceling a waiting call leaves its source alone" with scenarios {
   with_server(() => {
-    first = start("ann", signup(1))
-    second = start("bob", signup(2, among(first)))
-    _ = start("cy", signup(3, among(second)))
+    first = start("ann", funnel(1, signup))
+    second = start("bob", funnel(2, signup + among(first)))
+    _ = start("cy", funnel(3, signup + among(second)))
 
-    expect ask("bob", cancel(2)) == "canceled 2"
+    expect outline(ask("bob", cancel(2))) == "canceled 2"
     expect outline(receive("cy")) == "failed 3 group_canceled"
     expect outline(receive("ann")) == "progress 1, done 1"
   })
@@ -255,8 +256,11 @@ test "canceling a waiting call leaves its source alone" with scenarios {
 
 test "canceling one of two calls that wait for a funnel leaves the other waiting" with scenarios {
   with_server(() => {
-    handle = start("ann", signup(1))
-    _ = send("bob", "{signup(1, among("{handle}.0"))}\n{signup(2, among(handle))}")
+    handle = start("ann", funnel(1, signup))
+    _ = send(
+      "bob",
+      "{funnel(1, signup + among("{handle}.0"))}\n{funnel(2, signup + among(handle))}",
+    )
     expect outline(send("bob", cancel(1))) == "canceled 1"
     expect_all_dropouts(receive("bob"))
   })
@@ -264,8 +268,8 @@ test "canceling one of two calls that wait for a funnel leaves the other waiting
 
 test "a lost connection cancels its unfinished groups" with scenarios {
   with_server(() => {
-    handle = start("ann", "{signup(1)}\n{signup(2)}")
-    _ = start("bob", signup(1, among(handle)))
+    handle = start("ann", "{funnel(1, signup)}\n{funnel(2, signup)}")
+    _ = start("bob", funnel(1, signup + among(handle)))
     close("ann")
     expect outline(receive("bob")) == "failed 1 group_canceled"
   })
@@ -273,24 +277,25 @@ test "a lost connection cancels its unfinished groups" with scenarios {
 
 test "a release frees the id and the handles, and spares calls that have begun" with scenarios {
   with_server(() => {
-    handle = start("ann", signup(1))
-    expect ask("ann", release(1)) == "refused 1 nothing_to_release, progress 1, done 1"
-    expect ask("ann", "{cancel(1)}\n{signup(1)}")
+    handle = start("ann", funnel(1, signup))
+    expect outline(ask("ann", release(1))) == "refused 1 nothing_to_release, progress 1, done 1"
+    expect outline(ask("ann", "{cancel(1)}\n{funnel(1, signup)}"))
       == "refused 1 nothing_to_cancel, refused 1 id_in_use"
-    expect ask("bob", release(1)) == "refused 1 nothing_to_release"
+    expect outline(ask("bob", release(1))) == "refused 1 nothing_to_release"
 
-    _ = start("bob", signup(1, among(handle)))
+    _ = start("bob", funnel(1, signup + among(handle)))
     expect outline(send("ann", release(1))) == "released 1"
     expect_all_dropouts(receive("bob"))
-    expect ask("ann", signup(1, among(handle))) == "refused 1 unknown_group"
+    expect outline(ask("ann", funnel(1, signup + among(handle)))) == "refused 1 unknown_group"
   })
 }
 
 test "a question about an empty group is answered at once" with scenarios {
   with_server(() => {
-    dropouts = start("bob", signup(1, among(start("ann", signup(1)))))
+    dropouts = start("bob", funnel(1, signup + among(start("ann", funnel(1, signup)))))
     _ = receive("bob")
-    [_, :done(totals)] = send("bob", signup(2, among("{dropouts}.0"))) else panic("wrong replies")
+    [_, :done(totals)] =
+      send("bob", funnel(2, signup + among("{dropouts}.0"))) else panic("wrong replies")
     expect totals.total == 0 and counts_of(totals) == [0, 0, 0]
   })
 }
@@ -298,11 +303,11 @@ test "a question about an empty group is answered at once" with scenarios {
 test "when a cancel races with a group's users and its finish, all get the same outcome"
     with scenarios {
   with_server(() => {
-    handle = start("client-0", signup(1))
+    handle = start("client-0", funnel(1, signup))
     wait(each(800ms, 1800ms, 1900ms, 2s))
     heard = simulate(only: [], () => tasks.map_index(3, client => {
-      request = if client == 0 { cancel(1) } else { signup(1, among(handle)) }
-      send("client-{client}", request) + receive("client-{client}")
+      request = if client == 0 { cancel(1) } else { funnel(1, signup + among(handle)) }
+      ask("client-{client}", request)
     }))
 
     was_canceled = heard[0].any(reply => reply is :canceled(_))
@@ -323,7 +328,7 @@ fn members(id: Int, handle: Str, more: Str = "") -> Text {
 
 // Joins a listing's portions, of which only the last may say that there's no more.
 fn listed(connection: Str, request: Str) -> List<Size> {
-  replies = send(connection, request) + receive(connection)
+  replies = ask(connection, request)
   expect replies is [:accepted(_), _, ..]
 
   var visitors = List<Size>()
@@ -338,37 +343,33 @@ fn listed(connection: Str, request: Str) -> List<Size> {
 
 test "each handle lists exactly its visitors, even if it's asked early" with scenarios {
   with_server(() => {
-    handle = start("ann", signup(1))
+    handle = start("ann", funnel(1, signup))
     expect listed("bob", members(1, handle)) == visitors_where(depth => depth is 1 | 2)
     for steps in 0..3 {
       expect listed("bob", members(1, "{handle}.{steps}"))
         == visitors_where(depth => depth == steps)
     }
 
-    expect ask("bob", members(1, "{handle}.3")) == "refused 1 unknown_group"
+    expect outline(ask("bob", members(1, "{handle}.3"))) == "refused 1 unknown_group"
   })
 }
 
-// The brief's own question, with one more disqualifying event, and limits on one step as well.
-const trial_fields = `"within_seconds":604800,"unless":["cancel_trial","contact_support"],"steps":[`
+// `trial`, with one more disqualifying event, and limits on one step as well.
+const strict_trial = `"within_seconds":604800,"unless":["cancel_trial","contact_support"],"steps":[`
   + `{"event":"start_trial"},{"event":"create_project"},`
   + `{"event":"invite_teammate","within_seconds":36000,"unless":["hit_error"]},{"event":"pay"}]`
 
-const invite = Step { event: :invite_teammate, within_seconds: 36_000, unless: [:hit_error] }
+const strict_invite = Step { event: :invite_teammate, within_seconds: 36_000, unless: [:hit_error] }
 
-const trial_funnel = Funnel {
+const strict_trial_question = Funnel {
   steps: [
     Step { event: :start_trial },
     Step { event: :create_project },
-    invite,
+    strict_invite,
     Step { event: :pay },
   ],
   within_seconds: 604_800,
   unless: [:cancel_trial, :contact_support],
-}
-
-fn trial(id: Int, more: Str = "") -> Text {
-  "\{\"op\":\"funnel\",\"id\":{id},{trial_fields}{more}}"
 }
 
 // Checks all that follows a funnel's `accepted`, with portions of 100.
@@ -382,20 +383,24 @@ fn expect_answer(replies: [Reply], id: Int, question: Funnel, visitors: [Size]) 
 }
 
 // Otherwise the tests below would pass with a server that ignored one of them.
-test "each of the trial question's conditions changes its answer" {
-  steps = trial_funnel.steps
+test "each of the strict trial question's conditions changes its answer" {
+  steps = strict_trial_question.steps
   looser = each(
-    Funnel { ..trial_funnel, within_seconds: none },
-    Funnel { ..trial_funnel, unless: [] },
+    Funnel { ..strict_trial_question, within_seconds: none },
+    Funnel { ..strict_trial_question, unless: [] },
     Funnel {
-      ..trial_funnel,
-      steps: steps[..2] + [Step { ..invite, within_seconds: none }, steps[3]],
+      ..strict_trial_question,
+      steps: steps[..2] + [Step { ..strict_invite, within_seconds: none }, steps[3]],
     },
-    Funnel { ..trial_funnel, steps: steps[..2] + [Step { ..invite, unless: [] }, steps[3]] },
+    Funnel {
+      ..strict_trial_question,
+      steps: steps[..2] + [Step { ..strict_invite, unless: [] }, steps[3]],
+    },
   )
 
   for visitors in [plain.everyone(sample), visitors_where(depth => depth is 1 | 2)] {
-    expect plain.totals(sample, looser, visitors) != plain.totals(sample, trial_funnel, visitors)
+    expect plain.totals(sample, looser, visitors)
+      != plain.totals(sample, strict_trial_question, visitors)
   }
 }
 
@@ -403,60 +408,60 @@ test "time limits and disqualifying events shape the totals, and each handle's g
     with scenarios {
   with_server(() => {
     everyone = plain.everyone(sample)
-    replies = send("ann", trial(1)) + receive("ann")
-    expect_answer(replies[1..], 1, trial_funnel, everyone)
+    replies = ask("ann", funnel(1, strict_trial))
+    expect_answer(replies[1..], 1, strict_trial_question, everyone)
 
     handles = handles_in(replies)
     expect listed("bob", members(1, handles.dropped_out))
-      == plain.dropouts(sample, trial_funnel, everyone, none)
+      == plain.dropouts(sample, strict_trial_question, everyone, none)
     expect handles.stopped_before.size == 4
     for depth, handle in handles.stopped_before {
       expect listed("bob", members(1, handle))
-        == plain.dropouts(sample, trial_funnel, everyone, depth)
+        == plain.dropouts(sample, strict_trial_question, everyone, depth)
     }
   })
 }
 
 test "a question keeps its conditions while it waits for its group" with scenarios {
   with_server(() => {
-    handle = start("ann", signup(1))
-    expect outline(send("bob", trial(2, among(handle)))) == "accepted 2"
-    expect_answer(receive("bob"), 2, trial_funnel, visitors_where(depth => depth is 1 | 2))
+    handle = start("ann", funnel(1, signup))
+    expect outline(send("bob", funnel(2, strict_trial + among(handle)))) == "accepted 2"
+    expect_answer(receive("bob"), 2, strict_trial_question, visitors_where(depth => depth is 1 | 2))
   })
 }
 
 test "calls that wait for different groups each get their own" with scenarios {
   with_server(pause: "5s", () => {
-    first = start("ann", signup(1))
+    first = start("ann", funnel(1, signup))
     wait(2s)
-    second = start("cy", trial(1))
-    _ = send("bob", "{signup(1, among(first))}\n{signup(2, among(second))}")
+    second = start("cy", funnel(1, strict_trial))
+    _ = send("bob", "{funnel(1, signup + among(first))}\n{funnel(2, signup + among(second))}")
 
     replies = receive("bob") + receive("bob")
     everyone = plain.everyone(sample)
-    for (id, source) in [(1, signup_funnel), (2, trial_funnel)] {
+    for (id, source) in [(1, signup_question), (2, strict_trial_question)] {
       own = replies.filter(reply => reply is :progress(totals) | :done(totals) and totals.id == id)
-      expect_answer(own, id, signup_funnel, plain.dropouts(sample, source, everyone, none))
+      expect_answer(own, id, signup_question, plain.dropouts(sample, source, everyone, none))
     }
   })
 }
 
 test "a cancel fails only the calls that wait for that group" with scenarios {
   with_server(() => {
-    kept = start("ann", signup(1))
-    canceled = start("cy", trial(1))
-    _ = send("bob", "{signup(1, among(kept))}\n{signup(2, among(canceled))}")
+    kept = start("ann", funnel(1, signup))
+    canceled = start("cy", funnel(1, strict_trial))
+    _ = send("bob", "{funnel(1, signup + among(kept))}\n{funnel(2, signup + among(canceled))}")
     _ = send("cy", cancel(1))
 
     replies = receive("bob")
     expect outline(replies[..1]) == "failed 2 group_canceled"
-    expect_answer(replies[1..], 1, signup_funnel, visitors_where(depth => depth is 1 | 2))
+    expect_answer(replies[1..], 1, signup_question, visitors_where(depth => depth is 1 | 2))
   })
 }
 
 test "a listing stops at its limit" with scenarios {
   with_server(() => {
-    handle = start("ann", signup(1))
+    handle = start("ann", funnel(1, signup))
     outsiders = visitors_where(depth => depth == 0)
     expect outsiders.size > 101
     for limit in [0, 1, 100, 101, 5000] {
@@ -468,7 +473,7 @@ test "a listing stops at its limit" with scenarios {
 
 test "a listing fails if its group is canceled" with scenarios {
   with_server(() => {
-    _ = send("bob", members(1, start("ann", signup(1))))
+    _ = send("bob", members(1, start("ann", funnel(1, signup))))
     _ = send("ann", cancel(1))
     expect outline(receive("bob")) == "failed 1 group_canceled"
   })
@@ -476,8 +481,8 @@ test "a listing fails if its group is canceled" with scenarios {
 
 test "an owner that stops reading is dropped, so its waiters aren't stuck" with scenarios {
   with_server(portion: "1", () => {
-    handle = start("ann", "{signup(1)}\n{signup(2)}")
-    _ = start("bob", signup(1, among(handle)))
+    handle = start("ann", "{funnel(1, signup)}\n{funnel(2, signup)}")
+    _ = start("bob", funnel(1, signup + among(handle)))
     wait(15m)
     expect outline(receive("bob")) == "failed 1 group_canceled"
   })
@@ -485,7 +490,7 @@ test "an owner that stops reading is dropped, so its waiters aren't stuck" with 
 
 test "a connection isn't idle while its call waits" with scenarios {
   with_server(portion: "200", pause: "2h", () => {
-    _ = send("bob", members(1, start("ann", signup(1))))
+    _ = send("bob", members(1, start("ann", funnel(1, signup))))
     wait(2h)
     expect outline(receive("bob")) == "members 1, goodbye idle"
   })
@@ -493,7 +498,7 @@ test "a connection isn't idle while its call waits" with scenarios {
 
 test "half a request doesn't hold up a call" with scenarios {
   with_server(() => {
-    _ = write_bytes("ann", "{signup(1)}\n\{\"op\":\"release\",", 100ms)
+    _ = write_bytes("ann", "{funnel(1, signup)}\n\{\"op\":\"release\",", 100ms)
     expect outline(receive("ann")) == "progress 1, done 1"
     expect outline(send("ann", `"id":1}`)) == "released 1"
   })
@@ -501,8 +506,8 @@ test "half a request doesn't hold up a call" with scenarios {
 
 test "a stream of requests or blank lines doesn't hold up a call" with scenarios {
   with_server(pause: "0s", () => {
-    filler = each("", `{"op":"history","id":2,"visitor":300}`)
-    replies = send("ann", "{signup(1)}\n" + "{filler}\n".repeat(400) + release(1)) + receive("ann")
+    filler = each("", history(2, 300))
+    replies = ask("ann", "{funnel(1, signup)}\n" + "{filler}\n".repeat(400) + release(1))
     expect outline(replies.filter(reply => reply is not :refused(Problem { id: some(2), .. })))
       == "accepted 1, progress 1, progress 1, done 1, released 1"
   })
@@ -510,14 +515,13 @@ test "a stream of requests or blank lines doesn't hold up a call" with scenarios
 
 test "waiting calls and finished funnels count toward the 64, and keep their ids" with scenarios {
   with_server(() => {
-    _ = ask("bob", signup(0))
-    handle = start("ann", signup(1))
+    _ = outline(ask("bob", funnel(0, signup)))
+    handle = start("ann", funnel(1, signup))
     replies = send("bob", List.filled_by(64, at => members(at + 1, handle)).join("\n"))
     expect outline(replies[62..]) == "accepted 63, refused 64 too_many_calls"
 
     for id in [0, 1] {
-      expect outline(send("bob", "\{\"op\":\"history\",\"id\":{id},\"visitor\":0}"))
-        == "refused {id} id_in_use"
+      expect outline(send("bob", history(id, 0))) == "refused {id} id_in_use"
     }
 
     expect outline(send("bob", "{release(0)}\n{members(64, handle)}")) == "released 0, accepted 64"
@@ -543,25 +547,20 @@ test "silence is allowed for an hour, or for a minute partway through a request"
 
 test "a finished funnel's groups go when its connection does" with scenarios {
   with_server(() => {
-    handle = start("ann", signup(1))
+    handle = start("ann", funnel(1, signup))
     _ = receive("ann")
     close("ann")
     wait(1s)
-    expect ask("bob", members(1, handle)) == "refused 1 unknown_group"
+    expect outline(ask("bob", members(1, handle))) == "refused 1 unknown_group"
   })
 }
 
-// The tests below have the owner's own figures, for this server and these funnels.
-fn with_owners_server(scenario: fn()) { with_server(portion: "2000", visitors: 6000, scenario) }
+// A search of everyone takes three portions here too. The tests that use it have exact figures.
+fn with_6000_visitors(scenario: fn()) { with_server(portion: "2000", visitors: 6000, scenario) }
 
-const funnel_a =
-  `"within_seconds":604800,"unless":["cancel_trial"],"steps":[{"event":"start_trial"},`
-    + `{"event":"create_project"},{"event":"invite_teammate"},{"event":"pay"}]`
-
-fn funnel_request(id: Int, fields: Str) -> Text { "\{\"op\":\"funnel\",\"id\":{id},{fields}}" }
-
-// Sends text, and returns all that comes of it.
-fn call(connection: Str, text: Str) -> List<Reply> { send(connection, text) + receive(connection) }
+// README.md's first funnel.
+const trial = `"within_seconds":604800,"unless":["cancel_trial"],"steps":[{"event":"start_trial"},`
+  + `{"event":"create_project"},{"event":"invite_teammate"},{"event":"pay"}]`
 
 // Gives each step's `lost` as late/disqualified/skipped/stalled, or "-" if it has none.
 fn losses_of(totals: Totals) -> Text {
@@ -574,9 +573,8 @@ fn losses_of(totals: Totals) -> Text {
 }
 
 test "partial and final totals say why each step lost its visitors" with scenarios {
-  with_owners_server(() => {
-    [_, :progress(first), _, :done(last)] =
-      call("ann", funnel_request(1, funnel_a)) else panic("wrong replies")
+  with_6000_visitors(() => {
+    [_, :progress(first), _, :done(last)] = ask("ann", funnel(1, trial)) else panic("wrong replies")
     expect counts_of(first) == [1191, 744, 382, 148]
     expect losses_of(first) == "- 44/75/15/313 49/46/28/239 49/13/0/172"
     expect counts_of(last) == [3598, 2214, 1112, 424]
@@ -584,30 +582,30 @@ test "partial and final totals say why each step lost its visitors" with scenari
   })
 }
 
-// Runs funnel A to its end.
-fn finish_a() -> Handles { handles_in(call("ann", funnel_request(1, funnel_a))) }
+// Runs `trial` to its end, on Ann's connection.
+fn finish_trial() -> Handles { handles_in(ask("ann", funnel(1, trial))) }
 
 fn because(reason: Str) -> Text { ",\"reason\":\"{reason}\"" }
 
 // Returns a group's total, and its first five members.
 fn first_five(handle: Str, more: Str) -> (Int, List<Size>) {
   [:accepted(_), :members(listing)] =
-    call("bob", members(1, handle, more + `,"limit":5`)) else panic("wrong replies")
+    ask("bob", members(1, handle, more + `,"limit":5`)) else panic("wrong replies")
   (listing.total, listing.visitors)
 }
 
 test "a reason narrows a listing to those who were counted under it" with scenarios {
-  with_owners_server(() => {
-    a = finish_a()
-    expect first_five(a.dropped_out, because("late")) == (445, [5, 8, 15, 23, 27])
-    expect first_five(a.dropped_out, because("disqualified")) == (428, [40, 55, 87, 124, 126])
-    expect first_five(a.dropped_out, because("skipped")) == (132, [19, 28, 38, 58, 145])
-    expect first_five(a.dropped_out, because("stalled")) == (2169, [2, 3, 6, 9, 10])
-    expect first_five(a.stopped_before[2], because("late")) == (131, [35, 37, 44, 111, 196])
-    expect first_five(a.stopped_before[3], because("skipped")) == (0, [])
+  with_6000_visitors(() => {
+    handles = finish_trial()
+    expect first_five(handles.dropped_out, because("late")) == (445, [5, 8, 15, 23, 27])
+    expect first_five(handles.dropped_out, because("disqualified")) == (428, [40, 55, 87, 124, 126])
+    expect first_five(handles.dropped_out, because("skipped")) == (132, [19, 28, 38, 58, 145])
+    expect first_five(handles.dropped_out, because("stalled")) == (2169, [2, 3, 6, 9, 10])
+    expect first_five(handles.stopped_before[2], because("late")) == (131, [35, 37, 44, 111, 196])
+    expect first_five(handles.stopped_before[3], because("skipped")) == (0, [])
 
     // This visitor canceled only after the week was over.
-    expect call("bob", members(1, a.dropped_out, because("stalled")))
+    expect ask("bob", members(1, handles.dropped_out, because("stalled")))
       .any(reply => reply is :members(listing) and listing.visitors.has(339))
   })
 }
@@ -615,15 +613,16 @@ test "a reason narrows a listing to those who were counted under it" with scenar
 test "a reason narrows a funnel's group, even if it's asked early" with scenarios {
   with_server(() => {
     reason = each(DropReason.all)
-    handle = start("ann", trial(1))
-    expect outline(send("bob", signup(2, among(handle) + because(reason.name)))) == "accepted 2"
-    narrowed = plain.dropouts(sample, trial_funnel, plain.everyone(sample), none, reason)
+    handle = start("ann", funnel(1, strict_trial))
+    expect outline(send("bob", funnel(2, signup + among(handle) + because(reason.name))))
+      == "accepted 2"
+    narrowed = plain.dropouts(sample, strict_trial_question, plain.everyone(sample), none, reason)
     expect not narrowed.is_empty()
-    expect_answer(receive("bob"), 2, signup_funnel, narrowed)
+    expect_answer(receive("bob"), 2, signup_question, narrowed)
   })
 }
 
-const funnel_b = `"steps":[{"event":"hit_error"},{"event":"contact_support","within_seconds":3600}]`
+const support = `"steps":[{"event":"hit_error"},{"event":"contact_support","within_seconds":3600}]`
 const after_drop = `,"after_drop":true`
 
 fn one_step(event: Str, more: Str = "") -> Text { "\"steps\":[\{\"event\":\"{event}\"{more}}]" }
@@ -635,18 +634,18 @@ fn last_totals(replies: [Reply]) -> Totals {
 
 // Asks a funnel of one step, and returns its total, its visitors and their median delay.
 fn count_one_step(fields: Str) -> (Int, Int, Seconds?) {
-  totals = last_totals(call("cy", funnel_request(1, fields)))
+  totals = last_totals(ask("cy", funnel(1, fields)))
   expect outline(send("cy", release(1))) == "released 1" and losses_of(totals) == "-"
   (totals.total, totals.steps[0].visitors, totals.steps[0].median_delay_seconds)
 }
 
 test "after_drop leaves out what came before the last step" with scenarios {
-  with_owners_server(() => {
-    b_on_dropouts = funnel_b + among(finish_a().dropped_out)
-    whole = last_totals(call("bob", funnel_request(2, b_on_dropouts)))
+  with_6000_visitors(() => {
+    about_dropouts = support + among(finish_trial().dropped_out)
+    whole = last_totals(ask("bob", funnel(2, about_dropouts)))
     expect whole.total == 3174 and counts_of(whole) == [814, 28]
 
-    replies = call("bob", funnel_request(3, b_on_dropouts + after_drop))
+    replies = ask("bob", funnel(3, about_dropouts + after_drop))
     next = last_totals(replies)
     expect next.total == 3174 and counts_of(next) == [626, 20]
     expect next.steps.filter_map(step => step.median_delay_seconds) == [144_000, 1370]
@@ -657,25 +656,25 @@ test "after_drop leaves out what came before the last step" with scenarios {
 
 test "after_drop doesn't see the last step's own event, but sees the rest of its second"
     with scenarios {
-  with_owners_server(() => {
-    a = finish_a()
-    trial_again = one_step("start_trial") + among(a.stopped_before[1])
+  with_6000_visitors(() => {
+    handles = finish_trial()
+    trial_again = one_step("start_trial") + among(handles.stopped_before[1])
     expect count_one_step(trial_again) == (1384, 1384, none)
     expect count_one_step(trial_again + after_drop) == (1384, 94, 324_000)
 
     at_once = `{"event":"hit_error","within_seconds":0}`
-    next = among(a.dropped_out) + after_drop
+    next = among(handles.dropped_out) + after_drop
     expect count_one_step("\"steps\":[{at_once}]{next}") == (3174, 2, 0)
 
     // With a step that they don't take, they become a group that can be listed.
-    replies = call("bob", funnel_request(2, "\"steps\":[{at_once},{at_once}]{next}"))
+    replies = ask("bob", funnel(2, "\"steps\":[{at_once},{at_once}]{next}"))
     expect first_five(handles_in(replies).dropped_out, "") == (2, [5808, 5851])
   })
 }
 
 test "a first step's conditions apply since the last step, and the funnel's don't" with scenarios {
-  with_owners_server(() => {
-    late = among(finish_a().dropped_out) + because("late") + after_drop
+  with_6000_visitors(() => {
+    late = among(finish_trial().dropped_out) + because("late") + after_drop
     no_visit = `,"unless":["visit_site"]`
     expect count_one_step(one_step("pay") + late) == (445, 279, 1_080_000)
     expect count_one_step(one_step("pay", no_visit) + late) == (445, 81, 968_000)
@@ -686,22 +685,21 @@ test "a first step's conditions apply since the last step, and the funnel's don'
 
 test "a follow-up's own groups can be followed up, after the first funnel is released"
     with scenarios {
-  with_owners_server(() => {
-    b = handles_in(
-      call("bob", funnel_request(2, funnel_b + among(finish_a().dropped_out) + after_drop))
-    )
+  with_6000_visitors(() => {
+    handles =
+      handles_in(ask("bob", funnel(2, support + among(finish_trial().dropped_out) + after_drop)))
     expect outline(send("ann", release(1))) == "released 1"
 
-    error = one_step("hit_error") + among(b.dropped_out)
+    error = one_step("hit_error") + among(handles.dropped_out)
     expect count_one_step(error + after_drop) == (606, 163, 260_000)
     expect count_one_step(error) == (606, 606, none)
   })
 }
 
 test "a question with a reason and after_drop waits or fails as any other does" with scenarios {
-  with_owners_server(() => {
-    late = among(start("ann", funnel_request(1, funnel_a))) + because("late") + after_drop
-    expect outline(send("bob", funnel_request(2, one_step("pay") + late))) == "accepted 2"
+  with_6000_visitors(() => {
+    late = among(start("ann", funnel(1, trial))) + because("late") + after_drop
+    expect outline(send("bob", funnel(2, one_step("pay") + late))) == "accepted 2"
 
     // The last portion comes after two seconds.
     expect write_bytes_until("bob", "", 1500ms, _ => false).bytes().is_empty()
@@ -716,45 +714,46 @@ test "a question with a reason and after_drop waits or fails as any other does" 
 }
 
 test "a misplaced reason or after_drop is refused without waiting for the group" with scenarios {
-  with_owners_server(() => {
-    a = handles_in(send("ann", funnel_request(1, funnel_a)))
-    outsiders = among(a.stopped_before[0])
+  with_6000_visitors(() => {
+    handles = handles_in(send("ann", funnel(1, trial)))
+    outsiders = among(handles.stopped_before[0])
     requests: List<Text> = [
-      signup(2, among(a.dropped_out) + because("bored")),
-      signup(2, because("late")),
-      signup(2, after_drop),
-      signup(2, outsiders + because("late")),
-      signup(2, outsiders + after_drop),
-      members(2, a.stopped_before[0], because("late")),
-      members(2, a.dropped_out, after_drop),
-      funnel_request(2, one_step("pay", `,"within_seconds":1`) + among(a.dropped_out)),
+      funnel(2, signup + among(handles.dropped_out) + because("bored")),
+      funnel(2, signup + because("late")),
+      funnel(2, signup + after_drop),
+      funnel(2, signup + outsiders + because("late")),
+      funnel(2, signup + outsiders + after_drop),
+      members(2, handles.stopped_before[0], because("late")),
+      members(2, handles.dropped_out, after_drop),
+      funnel(2, one_step("pay", `,"within_seconds":1`) + among(handles.dropped_out)),
     ]
     for request in requests {
       expect outline(send("bob", request)) == "refused 2 bad_request"
     }
 
     // It was still unfinished.
-    expect send("ann", cancel(1)) + receive("ann") is [.., :canceled(_)]
+    expect ask("ann", cancel(1)) is [.., :canceled(_)]
   })
 }
 
 fn from_second(date: Int) -> Text { ",\"from\":{date}" }
 
-// Funnel A, for those who start a trial in the week that begins at its `from`.
-const a_in_a_week = `"within_seconds":604800,"unless":["cancel_trial"],"steps":[`
+// `trial`, for those who start a trial in the week that begins at its `from`.
+const trial_in_a_week = `"within_seconds":604800,"unless":["cancel_trial"],"steps":[`
   + `{"event":"start_trial","within_seconds":604799},`
   + `{"event":"create_project"},{"event":"invite_teammate"},{"event":"pay"}]`
 
-fn funnel_w() -> Text { funnel_request(1, a_in_a_week + from_second(2_419_200)) }
+// That funnel, for the week that begins on day 28.
+fn fifth_week_funnel() -> Text { funnel(1, trial_in_a_week + from_second(2_419_200)) }
 
 fn medians_of(totals: Totals) -> List<Seconds?> {
   totals.steps.map(step => step.median_delay_seconds)
 }
 
 test "a funnel from a date counts only what happened since" with scenarios {
-  with_owners_server(() => {
+  with_6000_visitors(() => {
     [_, :progress(first), _, :done(last)] =
-      call("ann", funnel_request(1, funnel_a + from_second(3_888_000))) else panic("wrong replies")
+      ask("ann", funnel(1, trial + from_second(3_888_000))) else panic("wrong replies")
     expect counts_of(first) == [643, 405, 211, 90]
     expect last.total == 6000 and counts_of(last) == [1960, 1212, 618, 242]
     expect medians_of(last) == [2_110_000, 2010, 30_600, 181_000]
@@ -763,16 +762,16 @@ test "a funnel from a date counts only what happened since" with scenarios {
 }
 
 test "a date may be 0 or far in the future, and null counts as left out" with scenarios {
-  with_owners_server(() => {
-    undated = call("ann", funnel_request(1, funnel_a))
-    expect call("bob", funnel_request(1, funnel_a + `,"from":null`))[1..] == undated[1..]
+  with_6000_visitors(() => {
+    undated = ask("ann", funnel(1, trial))
+    expect ask("bob", funnel(1, trial + `,"from":null`))[1..] == undated[1..]
 
     var expected = last_totals(undated)
     expected.steps[0].median_delay_seconds = 4_210_000
-    expect last_totals(call("cy", funnel_request(1, funnel_a + from_second(0)))) == expected
+    expect last_totals(ask("cy", funnel(1, trial + from_second(0)))) == expected
 
     for id, date in [1_000_000_000_000, Int.max_value()] {
-      future = last_totals(call("di", funnel_request(id, funnel_a + from_second(date))))
+      future = last_totals(ask("di", funnel(id, trial + from_second(date))))
       expect future.total == 6000 and counts_of(future) == [0, 0, 0, 0]
       expect medians_of(future) == [none, none, none, none]
     }
@@ -780,20 +779,20 @@ test "a date may be 0 or far in the future, and null counts as left out" with sc
 }
 
 test "a date and a limit on the first step pick one week's entrants" with scenarios {
-  with_owners_server(() => {
-    replies = call("ann", funnel_w())
+  with_6000_visitors(() => {
+    replies = ask("ann", fifth_week_funnel())
     expect counts_of(last_totals(replies)) == [306, 181, 90, 28]
     expect medians_of(last_totals(replies)) == [305_000, 1870, 31_000, 166_000]
 
-    w = handles_in(replies)
-    expect first_five(w.stopped_before[0], "").0 == 5694
-    expect first_five(w.dropped_out, "") == (278, [3, 19, 25, 37, 82])
-    expect first_five(w.dropped_out, because("late")) == (50, [37, 115, 399, 469, 638])
+    handles = handles_in(replies)
+    expect first_five(handles.stopped_before[0], "").0 == 5694
+    expect first_five(handles.dropped_out, "") == (278, [3, 19, 25, 37, 82])
+    expect first_five(handles.dropped_out, because("late")) == (50, [37, 115, 399, 469, 638])
   })
 }
 
 test "a date includes its own second, and a limit since then includes its last" with scenarios {
-  with_owners_server(() => {
+  with_6000_visitors(() => {
     at_once = one_step("start_trial", `,"within_seconds":0`)
     expect count_one_step(at_once + from_second(2_643_754)) == (6000, 1, 0)
     expect count_one_step(at_once + from_second(2_643_755)) == (6000, 0, none)
@@ -805,8 +804,8 @@ test "a date includes its own second, and a limit since then includes its last" 
 }
 
 test "a group can be asked what it did in the week after a date" with scenarios {
-  with_owners_server(() => {
-    campaign = among(finish_a().dropped_out) + from_second(3_888_000)
+  with_6000_visitors(() => {
+    campaign = among(finish_trial().dropped_out) + from_second(3_888_000)
     week = `,"within_seconds":604800`
     expect count_one_step(one_step("pay", week) + campaign) == (3174, 32, 294_000)
     expect count_one_step(one_step("pay", week + `,"unless":["visit_site"]`) + campaign)
@@ -815,47 +814,47 @@ test "a group can be asked what it did in the week after a date" with scenarios 
 }
 
 test "a question about a funnel's group doesn't inherit its date" with scenarios {
-  with_owners_server(() => {
-    visit = one_step("visit_site") + among(handles_in(call("ann", funnel_w())).dropped_out)
+  with_6000_visitors(() => {
+    visit = one_step("visit_site") + among(handles_in(ask("ann", fifth_week_funnel())).dropped_out)
     expect count_one_step(visit) == (278, 278, none)
     expect count_one_step(visit + after_drop) == (278, 125, 160_000)
   })
 }
 
 test "a date works with a reason and after_drop, even if it's asked early" with scenarios {
-  with_owners_server(() => {
-    pay = one_step("pay") + among(start("ann", funnel_w())) + because("late") + after_drop
+  with_6000_visitors(() => {
+    pay = one_step("pay") + among(start("ann", fifth_week_funnel())) + because("late") + after_drop
     expect count_one_step(pay + from_second(3_888_000)) == (50, 13, 262_000)
     expect count_one_step(pay) == (50, 33, 930_000)
   })
 }
 
 test "an earlier date doesn't bring back what after_drop hides" with scenarios {
-  with_owners_server(() => {
-    trial_again = one_step("start_trial") + among(finish_a().stopped_before[1]) + from_second(0)
+  with_6000_visitors(() => {
+    trial_again = one_step("start_trial") + among(finish_trial().stopped_before[1]) + from_second(0)
     expect count_one_step(trial_again).1 == 1384
     expect count_one_step(trial_again + after_drop).1 == 94
   })
 }
 
 test "with after_drop too, a first step's limit counts from the date" with scenarios {
-  with_owners_server(() => {
-    visit = one_step("visit_site", `,"within_seconds":604800`) + among(finish_a().dropped_out)
+  with_6000_visitors(() => {
+    visit = one_step("visit_site", `,"within_seconds":604800`) + among(finish_trial().dropped_out)
     expect count_one_step(visit + after_drop).1 == 1198
     expect count_one_step(visit + after_drop + from_second(0)).1 == 36
   })
 }
 
 test "a date that's malformed, missing or on a listing is refused" with scenarios {
-  with_owners_server(() => {
-    a = finish_a()
+  with_6000_visitors(() => {
+    handles = finish_trial()
     requests: List<Text> = [
-      funnel_request(2, funnel_a + from_second(-1)),
-      funnel_request(2, funnel_a + `,"from":1.5`),
-      funnel_request(2, funnel_a + `,"from":"monday"`),
-      funnel_request(2, a_in_a_week + `,"from":null`),
-      members(2, a.dropped_out, from_second(0)),
-      members(2, a.dropped_out, `,"after_drop":false`),
+      funnel(2, trial + from_second(-1)),
+      funnel(2, trial + `,"from":1.5`),
+      funnel(2, trial + `,"from":"monday"`),
+      funnel(2, trial_in_a_week + `,"from":null`),
+      members(2, handles.dropped_out, from_second(0)),
+      members(2, handles.dropped_out, `,"after_drop":false`),
     ]
     for request in requests {
       expect outline(send("bob", request)) == "refused 2 bad_request"
@@ -866,16 +865,16 @@ test "a date that's malformed, missing or on a listing is refused" with scenario
 const byte_order_mark: [u8] = [0xEF, 0xBB, 0xBF]
 
 test "a request after a byte order mark is refused, and ends the connection" with scenarios {
-  with_owners_server(() => {
-    request = each(funnel_request(1, one_step("pay")), `{"op":"history","id":1,"visitor":0}`)
+  with_6000_visitors(() => {
+    request = each(funnel(1, one_step("pay")), history(1, 0))
     received = write_bytes_until("ann", concat([byte_order_mark, request, "\n"]), 20s, _ => false)
     expect outline(replies_in(received)) == "refused 1 bad_request" and received.is_closed()
   })
 }
 
 test "a request after spaces is answered, and the connection stays open" with scenarios {
-  with_owners_server(() => {
-    expect counts_of(last_totals(call("ann", "  " + funnel_request(1, one_step("pay"))))) == [927]
+  with_6000_visitors(() => {
+    expect counts_of(last_totals(ask("ann", "  " + funnel(1, one_step("pay"))))) == [927]
     expect outline(send("ann", release(1))) == "released 1"
   })
 }
@@ -883,14 +882,8 @@ test "a request after spaces is answered, and the connection stays open" with sc
 test "whatever comes before a request, it's never carried out if it ends the connection"
     with scenarios {
   with_server(pause: "0s", () => {
-    handle = start("owner", signup(1))
-    request = each(
-      signup(1),
-      members(1, handle),
-      `{"op":"history","id":1,"visitor":0}`,
-      cancel(1),
-      release(1),
-    )
+    handle = start("owner", funnel(1, signup))
+    request = each(funnel(1, signup), members(1, handle), history(1, 0), cancel(1), release(1))
 
     // These are each single byte, and the characters that some readers take for nothing.
     prefixes = List.filled_by(256, byte => List.filled(1, u8(byte)))
@@ -908,7 +901,7 @@ test "whatever comes before a request, it's never carried out if it ends the con
 
 test "a line that ends the connection doesn't cut off an earlier call" with scenarios {
   with_server(() => {
-    text = "{signup(1)}\nHELO there\n{cancel(1)}\n"
+    text = "{funnel(1, signup)}\nHELO there\n{cancel(1)}\n"
     received = write_bytes_until("ann", text, 20s, _ => false)
     expect outline(replies_in(received))
       == "accepted 1, refused bad_request, progress 1, progress 1, done 1"
@@ -918,7 +911,7 @@ test "a line that ends the connection doesn't cut off an earlier call" with scen
 
 test "a stray space doesn't cut off a call that waits for over a minute" with scenarios {
   with_server(portion: "200", pause: "5m", () => {
-    _ = write_bytes("bob", members(1, start("ann", signup(1))) + "\n ", 100ms)
+    _ = write_bytes("bob", members(1, start("ann", funnel(1, signup))) + "\n ", 100ms)
     wait(5m)
     expect outline(receive("bob")) == "members 1, goodbye idle"
   })
@@ -935,8 +928,8 @@ test "however a client's input ends, its calls get the same answers first" with 
 
   // One call runs for two minutes, and the others wait as long for their group.
   with_server(pause: "1m", () => {
-    handle = start("owner", trial(1))
-    calls = [signup(1), signup(2, among(handle)), members(3, handle)].join("\n")
+    handle = start("owner", funnel(1, strict_trial))
+    calls = [funnel(1, signup), funnel(2, signup + among(handle)), members(3, handle)].join("\n")
     [calm, ended] = tasks.map([("ann", Text("")), ("bob", ending)], ((client, more)) => {
       write_bytes_until(client, "{calls}\n{more}", 15m, _ => false)
     }) else panic("there are two clients")
@@ -952,16 +945,16 @@ test "however a client's input ends, its calls get the same answers first" with 
 
 test "a full server turns newcomers away, and answers those that it has" with scenarios {
   with_server(() => {
-    _ = send("ann", signup(1))
+    _ = send("ann", funnel(1, signup))
     _ = send("bob", cancel(1))
     runtime.simulate_memory_shortage(true)
     expect outline(send("cy", cancel(1))) == "goodbye server_full"
-    expect outline(send("bob", signup(1))) == "refused 1 server_full"
+    expect outline(send("bob", funnel(1, signup))) == "refused 1 server_full"
 
     // Only a connection with a call already has room to send a lot at once.
     long_request = cancel(2).pad_end(16_000)
     expect outline(send("bob", long_request)) == "goodbye server_full"
-    expect ask("ann", long_request) == "refused 2 nothing_to_cancel, progress 1, done 1"
+    expect outline(ask("ann", long_request)) == "refused 2 nothing_to_cancel, progress 1, done 1"
   })
 }
 
@@ -981,61 +974,61 @@ test "a connection that has sent a lot at once ends as any other does" with scen
 
 test "with no visitors, a funnel is done at once, and its groups are empty" with scenarios {
   with_server(visitors: 0, () => {
-    replies = call("ann", funnel_request(1, funnel_a))
+    replies = ask("ann", funnel(1, trial))
     [:accepted(_), :done(totals)] = replies else panic("wrong replies")
     expect totals.searched == 0 and totals.total == 0 and counts_of(totals) == [0, 0, 0, 0]
     expect medians_of(totals) == [none, none, none, none]
     expect losses_of(totals) == "- 0/0/0/0 0/0/0/0 0/0/0/0"
 
     [:accepted(_), :members(listing)] =
-      call("ann", members(2, handles_in(replies).dropped_out)) else panic("wrong replies")
+      ask("ann", members(2, handles_in(replies).dropped_out)) else panic("wrong replies")
     expect listing.total == 0 and listing.visitors.is_empty() and not listing.more
-    expect ask("ann", `{"op":"history","id":3,"visitor":0}`) == "refused 3 unknown_visitor"
+    expect outline(ask("ann", history(3, 0))) == "refused 3 unknown_visitor"
   })
 }
 
 test "a null time limit or limit counts as left out, but a null unless is refused" with scenarios {
   with_server(portion: "20000", visitors: 6000, () => {
-    replies = call("ann", funnel_request(1, funnel_a.replace("604800", "null")))
+    replies = ask("ann", funnel(1, trial.replace("604800", "null")))
     expect counts_of(last_totals(replies)) == [3598, 2396, 1394, 696]
 
-    [:accepted(_), :members(listing)] = call(
+    [:accepted(_), :members(listing)] = ask(
       "ann",
       members(2, handles_in(replies).dropped_out, `,"limit":null`),
     ) else panic("wrong replies")
     expect listing.total == 2902 and listing.visitors.size == 2902 and not listing.more
-    expect ask("ann", funnel_request(3, funnel_a.replace(`["cancel_trial"]`, "null")))
+    expect outline(ask("ann", funnel(3, trial.replace(`["cancel_trial"]`, "null"))))
       == "refused 3 bad_request"
   })
 }
 
 test "a bad request is refused before an id in use, and that before an unknown group"
     with scenarios {
-  with_owners_server(() => {
-    _ = finish_a()
+  with_6000_visitors(() => {
+    _ = finish_trial()
     pay = one_step("pay")
-    expect ask("ann", funnel_request(1, pay + because("late"))) == "refused 1 bad_request"
-    expect ask("ann", funnel_request(1, pay + among("nonsense"))) == "refused 1 id_in_use"
-    expect ask("ann", funnel_request(2, pay + among("nonsense"))) == "refused 2 unknown_group"
+    expect outline(ask("ann", funnel(1, pay + because("late")))) == "refused 1 bad_request"
+    expect outline(ask("ann", funnel(1, pay + among("nonsense")))) == "refused 1 id_in_use"
+    expect outline(ask("ann", funnel(2, pay + among("nonsense")))) == "refused 2 unknown_group"
   })
 }
 
 test "a finished listing keeps nothing, so its id is free" with scenarios {
-  with_owners_server(() => {
+  with_6000_visitors(() => {
     [:accepted(_), :members(listing)] =
-      call("ann", members(-7, finish_a().dropped_out, `,"limit":3`)) else panic("wrong replies")
+      ask("ann", members(-7, finish_trial().dropped_out, `,"limit":3`)) else panic("wrong replies")
     expect listing.id == -7 and listing.visitors == [2, 3, 5]
-    expect ask("ann", release(-7)) == "refused -7 nothing_to_release"
-    expect ask("ann", cancel(-7)) == "refused -7 nothing_to_cancel"
+    expect outline(ask("ann", release(-7))) == "refused -7 nothing_to_release"
+    expect outline(ask("ann", cancel(-7))) == "refused -7 nothing_to_cancel"
 
-    replies = call("ann", funnel_request(-7, one_step("pay")))
+    replies = ask("ann", funnel(-7, one_step("pay")))
     expect outline(replies[..1]) == "accepted -7" and counts_of(last_totals(replies)) == [927]
   })
 }
 
 test "a date in quotes is accepted only from 2^53 up" with scenarios {
-  with_owners_server(() => {
-    expect ask("ann", funnel_request(1, one_step("pay") + `,"from":"9007199254740991"`))
+  with_6000_visitors(() => {
+    expect outline(ask("ann", funnel(1, one_step("pay") + `,"from":"9007199254740991"`)))
       == "refused 1 bad_request"
     expect count_one_step(one_step("pay") + `,"from":"9007199254740992"`) == (6000, 0, none)
   })
