@@ -1,15 +1,22 @@
-// These tests run the real main on a simulated network and clock.
-import json
+// Scenes run the real main on a simulated network and clock. This file starts the server for them,
+// and checks its options. The other scenes are in scenes/, a file for each subject.
 import runtime
 import tasks
 import server/scenarios { checkpoint, close, send_sigterm, wait, write_bytes, write_bytes_until }
-import ./events { Seconds }
-import ./funnel { Funnel, Step }
 import ./plain
-import ./protocol { Accepted, HistoryReply, Problem, Reply, Totals }
+import ./protocol { HistoryReply, Problem, Reply }
 import ./reasons { DropReason }
-
-const sample = Dataset { seed: 1, visitors: 300 }
+import ./scenes/client {
+  ask, count_one_step, counts_of, first_five, handles_in, last_totals, listed, losses_of,
+  medians_of, outline, receive, replies_in, send, start,
+}
+import ./scenes/questions {
+  expect_all_dropouts, expect_answer, finish_trial, sample, signup, signup_question, strict_trial,
+  strict_trial_question, trial, visitors_where,
+}
+import ./scenes/requests {
+  after_drop, among, because, cancel, from_second, funnel, history, members, one_step, release,
+}
 
 // By default, a search of everyone takes three portions, a second apart.
 fn with_server(
@@ -37,65 +44,8 @@ fn with_server(
   )
 }
 
-fn replies_in(received: scenarios.Reply) -> List<Reply> {
-  received.bytes().utf8_lossy().lines().map(line => json.decode_strict<Reply>(line))
-}
-
-// Sends text on the named connection, which stays open, and returns what arrives straight away.
-fn send(connection: Str, text: Str) -> List<Reply> {
-  replies_in(write_bytes(connection, "{text}\n", 100ms))
-}
-
-// Returns all that arrives in the next 20 seconds, which is time for a few calls to finish.
-fn receive(connection: Str) -> List<Reply> {
-  replies_in(write_bytes_until(connection, "", 20s, _ => false))
-}
-
-// Sums up each reply in a few words, as in "accepted 1, refused 1 id_in_use".
-fn outline(replies: [Reply]) -> Text {
-  replies
-    .map(reply => {
-      fields = json.parse(reply.line())
-      var words = "{fields.at("type").text()}"
-      if fields.at("id").opt_int() is some(id) { words.add(" {id}") }
-      if fields.at("code").opt_text() is some(code) { words.add(" {code}") }
-      words
-    })
-    .join(", ")
-}
-
-// Sends text, and returns all that comes of it.
-fn ask(connection: Str, text: Str) -> List<Reply> { send(connection, text) + receive(connection) }
-
-fn history(id: Int, visitor: Int) -> Text {
-  "\{\"op\":\"history\",\"id\":{id},\"visitor\":{visitor}}"
-}
-
-fn cancel(id: Int) -> Text { "\{\"op\":\"cancel\",\"id\":{id}}" }
-
-fn funnel(id: Int, fields: Str) -> Text { "\{\"op\":\"funnel\",\"id\":{id},{fields}}" }
-
-const signup = `"steps":[{"event":"start_trial"},{"event":"create_project"},{"event":"pay"}]`
-
-const signup_question = Funnel {
-  steps: [Step { event: :start_trial }, Step { event: :create_project }, Step { event: :pay }],
-}
-
-// How many of `signup`'s steps someone took, worked out without the server's search.
-fn signup_depth(visitor: Size) -> Int {
-  var depth = 0
-  for event in sample.history(visitor).events {
-    if (depth, event.kind) is (0, :start_trial) | (1, :create_project) | (2, :pay) { depth += 1 }
-  }
-
-  depth
-}
-
-fn visitors_where(has_depth: fn(Int) -> Bool) -> List<Size> {
-  List.filled_by(300, visitor => Size(visitor)).filter(visitor => has_depth(signup_depth(visitor)))
-}
-
-fn counts_of(totals: Totals) -> List<Int> { totals.steps.map(step => step.visitors) }
+// For the scenes that expect exact figures. A search of everyone takes three portions here too.
+fn with_6000_visitors(scenario: fn()) { with_server(portion: "2000", visitors: 6000, scenario) }
 
 test "a visitor's history can be read" with scenarios {
   with_server(() => {
@@ -178,31 +128,6 @@ test "a shutdown doesn't wait for a search" with scenarios {
     expect since.exit_codes() == [0]
     expect outline(receive("ann")) == "goodbye shutting_down"
   })
-}
-
-data Handles { dropped_out: Text, stopped_before: List<Text> }
-
-fn handles_in(replies: [Reply]) -> Handles {
-  [:accepted(Accepted { dropped_out: some(all), stopped_before: some(by_depth), .. }), ..] =
-    replies else panic("it wasn't accepted")
-  Handles { dropped_out: "{all}", stopped_before: by_depth.map(handle => "{handle}") }
-}
-
-// Starts a funnel on an idle connection, and returns the handle of all who drop out.
-fn start(connection: Str, request: Str) -> Text {
-  handles_in(send(connection, request)).dropped_out
-}
-
-fn among(handle: Str) -> Text { ",\"group\":\"{handle}\"" }
-
-fn release(id: Int) -> Text { "\{\"op\":\"release\",\"id\":{id}}" }
-
-// Asking `signup` again of its own dropouts finds all of them, and none who paid.
-fn expect_all_dropouts(replies: [Reply]) {
-  totals = last_totals(replies)
-  dropouts = visitors_where(depth => depth is 1 | 2).size
-  expect totals.total == dropouts
-  expect counts_of(totals) == [dropouts, visitors_where(depth => depth == 2).size, 0]
 }
 
 test "a call on an unfinished group waits for its full membership" with scenarios {
@@ -322,25 +247,6 @@ test "when a cancel races with a group's users and its finish, all get the same 
   })
 }
 
-fn members(id: Int, handle: Str, more: Str = "") -> Text {
-  "\{\"op\":\"members\",\"id\":{id}{among(handle)}{more}}"
-}
-
-// Joins a listing's portions, of which only the last may say that there's no more.
-fn listed(connection: Str, request: Str) -> List<Size> {
-  replies = ask(connection, request)
-  expect replies is [:accepted(_), _, ..]
-
-  var visitors = List<Size>()
-  for at in 1..replies.size {
-    :members(portion) = replies[at] else panic("a wrong reply")
-    expect portion.visitors.size <= 100 and portion.more == (at < replies.size - 1)
-    visitors.extend(portion.visitors)
-  }
-
-  visitors
-}
-
 test "each handle lists exactly its visitors, even if it's asked early" with scenarios {
   with_server(() => {
     handle = start("ann", funnel(1, signup))
@@ -352,56 +258,6 @@ test "each handle lists exactly its visitors, even if it's asked early" with sce
 
     expect outline(ask("bob", members(1, "{handle}.3"))) == "refused 1 unknown_group"
   })
-}
-
-// `trial`, with one more disqualifying event, and limits on one step as well.
-const strict_trial = `"within_seconds":604800,"unless":["cancel_trial","contact_support"],"steps":[`
-  + `{"event":"start_trial"},{"event":"create_project"},`
-  + `{"event":"invite_teammate","within_seconds":36000,"unless":["hit_error"]},{"event":"pay"}]`
-
-const strict_invite = Step { event: :invite_teammate, within_seconds: 36_000, unless: [:hit_error] }
-
-const strict_trial_question = Funnel {
-  steps: [
-    Step { event: :start_trial },
-    Step { event: :create_project },
-    strict_invite,
-    Step { event: :pay },
-  ],
-  within_seconds: 604_800,
-  unless: [:cancel_trial, :contact_support],
-}
-
-// Checks all that follows a funnel's `accepted`, with portions of 100.
-fn expect_answer(replies: [Reply], id: Int, question: Funnel, visitors: [Size]) {
-  expect replies == List.filled_by(max(visitors.size.ceil_div(100), 1), portion => {
-    searched = visitors.first_items(100 * (portion + 1))
-    steps = plain.totals(sample, question, searched)
-    totals = Totals { id, searched: searched.size, total: visitors.size, steps }
-    if searched.size < visitors.size { Reply.progress(totals) } else { Reply.done(totals) }
-  })
-}
-
-// Otherwise the tests below would pass with a server that ignored one of them.
-test "each of the strict trial question's conditions changes its answer" {
-  steps = strict_trial_question.steps
-  looser = each(
-    Funnel { ..strict_trial_question, within_seconds: none },
-    Funnel { ..strict_trial_question, unless: [] },
-    Funnel {
-      ..strict_trial_question,
-      steps: steps[..2] + [Step { ..strict_invite, within_seconds: none }, steps[3]],
-    },
-    Funnel {
-      ..strict_trial_question,
-      steps: steps[..2] + [Step { ..strict_invite, unless: [] }, steps[3]],
-    },
-  )
-
-  for visitors in [plain.everyone(sample), visitors_where(depth => depth is 1 | 2)] {
-    expect plain.totals(sample, looser, visitors)
-      != plain.totals(sample, strict_trial_question, visitors)
-  }
 }
 
 test "time limits and disqualifying events shape the totals, and each handle's group"
@@ -555,23 +411,6 @@ test "a finished funnel's groups go when its connection does" with scenarios {
   })
 }
 
-// A search of everyone takes three portions here too. The tests that use it have exact figures.
-fn with_6000_visitors(scenario: fn()) { with_server(portion: "2000", visitors: 6000, scenario) }
-
-// README.md's first funnel.
-const trial = `"within_seconds":604800,"unless":["cancel_trial"],"steps":[{"event":"start_trial"},`
-  + `{"event":"create_project"},{"event":"invite_teammate"},{"event":"pay"}]`
-
-// Gives each step's `lost` as late/disqualified/skipped/stalled, or "-" if it has none.
-fn losses_of(totals: Totals) -> Text {
-  totals.steps
-    .map(step => {
-      lost = step.lost else return Text("-")
-      "{lost.late}/{lost.disqualified}/{lost.skipped}/{lost.stalled}"
-    })
-    .join(" ")
-}
-
 test "partial and final totals say why each step lost its visitors" with scenarios {
   with_6000_visitors(() => {
     [_, :progress(first), _, :done(last)] = ask("ann", funnel(1, trial)) else panic("wrong replies")
@@ -580,18 +419,6 @@ test "partial and final totals say why each step lost its visitors" with scenari
     expect counts_of(last) == [3598, 2214, 1112, 424]
     expect losses_of(last) == "- 164/231/36/953 131/144/96/731 150/53/0/485"
   })
-}
-
-// Runs `trial` to its end, on Ann's connection.
-fn finish_trial() -> Handles { handles_in(ask("ann", funnel(1, trial))) }
-
-fn because(reason: Str) -> Text { ",\"reason\":\"{reason}\"" }
-
-// Returns a group's total, and its first five members.
-fn first_five(handle: Str, more: Str) -> (Int, List<Size>) {
-  [:accepted(_), :members(listing)] =
-    ask("bob", members(1, handle, more + `,"limit":5`)) else panic("wrong replies")
-  (listing.total, listing.visitors)
 }
 
 test "a reason narrows a listing to those who were counted under it" with scenarios {
@@ -622,22 +449,8 @@ test "a reason narrows a funnel's group, even if it's asked early" with scenario
   })
 }
 
+// Who hit an error, and then contacted support within the hour?
 const support = `"steps":[{"event":"hit_error"},{"event":"contact_support","within_seconds":3600}]`
-const after_drop = `,"after_drop":true`
-
-fn one_step(event: Str, more: Str = "") -> Text { "\"steps\":[\{\"event\":\"{event}\"{more}}]" }
-
-fn last_totals(replies: [Reply]) -> Totals {
-  [.., :done(totals)] = replies else panic("it didn't finish")
-  totals
-}
-
-// Asks a funnel of one step, and returns its total, its visitors and their median delay.
-fn count_one_step(fields: Str) -> (Int, Int, Seconds?) {
-  totals = last_totals(ask("cy", funnel(1, fields)))
-  expect outline(send("cy", release(1))) == "released 1" and losses_of(totals) == "-"
-  (totals.total, totals.steps[0].visitors, totals.steps[0].median_delay_seconds)
-}
 
 test "after_drop leaves out what came before the last step" with scenarios {
   with_6000_visitors(() => {
@@ -736,8 +549,6 @@ test "a misplaced reason or after_drop is refused without waiting for the group"
   })
 }
 
-fn from_second(date: Int) -> Text { ",\"from\":{date}" }
-
 // `trial`, for those who start a trial in the week that begins at its `from`.
 const trial_in_a_week = `"within_seconds":604800,"unless":["cancel_trial"],"steps":[`
   + `{"event":"start_trial","within_seconds":604799},`
@@ -745,10 +556,6 @@ const trial_in_a_week = `"within_seconds":604800,"unless":["cancel_trial"],"step
 
 // That funnel, for the week that begins on day 28.
 fn fifth_week_funnel() -> Text { funnel(1, trial_in_a_week + from_second(2_419_200)) }
-
-fn medians_of(totals: Totals) -> List<Seconds?> {
-  totals.steps.map(step => step.median_delay_seconds)
-}
 
 test "a funnel from a date counts only what happened since" with scenarios {
   with_6000_visitors(() => {
