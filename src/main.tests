@@ -7,8 +7,8 @@ import ./plain
 import ./protocol { HistoryReply, Problem, Reply }
 import ./reasons { DropReason }
 import ./scenes/client {
-  ask, count_one_step, counts_of, first_five, handles_in, last_totals, listed, losses_of,
-  medians_of, outline, receive, replies_in, send, start,
+  ask, count_one_step, counts_of, first_five, handles_in, last_totals, losses_of, medians_of,
+  outline, receive, replies_in, send, start,
 }
 import ./scenes/questions {
   expect_all_dropouts, expect_answer, finish_trial, sample, signup, signup_question, strict_trial,
@@ -19,7 +19,7 @@ import ./scenes/requests {
 }
 
 // By default, a search of everyone takes three portions, a second apart.
-fn with_server(
+pub fn with_server(
   portion: Str = "100",
   pause: Str = "1s",
   seed: Int = 1,
@@ -45,7 +45,7 @@ fn with_server(
 }
 
 // For the scenes that expect exact figures. A search of everyone takes three portions here too.
-fn with_6000_visitors(scenario: fn()) { with_server(portion: "2000", visitors: 6000, scenario) }
+pub fn with_6000_visitors(scenario: fn()) { with_server(portion: "2000", visitors: 6000, scenario) }
 
 test "a visitor's history can be read" with scenarios {
   with_server(() => {
@@ -73,40 +73,6 @@ test "a mistake is refused, and another protocol is hung up on" with scenarios {
       is [:refused(Problem { id: some(4), code: :bad_request, .. })]
     expect send("ann", `{"op":`) is [:refused(Problem { id: none, code: :bad_request, .. })]
     expect write_bytes("ann", "HELO there\n", 1s).is_closed()
-  })
-}
-
-test "a funnel streams its totals after each portion" with scenarios {
-  with_server(() => {
-    replies = ask("ann", funnel(1, signup))
-    [:accepted(_), :progress(first), :progress(second), :done(last)] =
-      replies else panic("wrong replies")
-    expect (first.searched, second.searched, last.searched, last.total) == (100, 200, 300, 300)
-    expect counts_of(last) == List.filled_by(3, step => visitors_where(depth => depth > step).size)
-  })
-}
-
-test "a connection's calls take turns" with scenarios {
-  with_server(() => {
-    expect outline(ask("ann", "{funnel(1, signup)}\n\n{funnel(2, signup)}\n{funnel(1, signup)}"))
-      == "accepted 1, accepted 2, refused 1 id_in_use, "
-        + "progress 1, progress 2, progress 1, progress 2, done 1, done 2"
-  })
-}
-
-test "a canceled call says no more, and only its own connection can cancel it" with scenarios {
-  with_server(() => {
-    expect outline(send("ann", funnel(1, signup))) == "accepted 1, progress 1"
-    expect outline(send("bob", cancel(1))) == "refused 1 nothing_to_cancel"
-    expect outline(ask("ann", cancel(1))) == "canceled 1"
-    expect outline(ask("ann", cancel(1))) == "refused 1 nothing_to_cancel"
-  })
-}
-
-test "a connection has at most 64 calls" with scenarios {
-  with_server(() => {
-    replies = send("ann", List.filled_by(65, id => funnel(id, signup)).join("\n"))
-    expect outline(replies[63..65]) == "accepted 63, refused 64 too_many_calls"
   })
 }
 
@@ -200,31 +166,6 @@ test "a lost connection cancels its unfinished groups" with scenarios {
   })
 }
 
-test "a release frees the id and the handles, and spares calls that have begun" with scenarios {
-  with_server(() => {
-    handle = start("ann", funnel(1, signup))
-    expect outline(ask("ann", release(1))) == "refused 1 nothing_to_release, progress 1, done 1"
-    expect outline(ask("ann", "{cancel(1)}\n{funnel(1, signup)}"))
-      == "refused 1 nothing_to_cancel, refused 1 id_in_use"
-    expect outline(ask("bob", release(1))) == "refused 1 nothing_to_release"
-
-    _ = start("bob", funnel(1, signup + among(handle)))
-    expect outline(send("ann", release(1))) == "released 1"
-    expect_all_dropouts(receive("bob"))
-    expect outline(ask("ann", funnel(1, signup + among(handle)))) == "refused 1 unknown_group"
-  })
-}
-
-test "a question about an empty group is answered at once" with scenarios {
-  with_server(() => {
-    dropouts = start("bob", funnel(1, signup + among(start("ann", funnel(1, signup)))))
-    _ = receive("bob")
-    [_, :done(totals)] =
-      send("bob", funnel(2, signup + among("{dropouts}.0"))) else panic("wrong replies")
-    expect totals.total == 0 and counts_of(totals) == [0, 0, 0]
-  })
-}
-
 test "when a cancel races with a group's users and its finish, all get the same outcome"
     with scenarios {
   with_server(() => {
@@ -243,37 +184,6 @@ test "when a cancel races with a group's users and its finish, all get the same 
       } else {
         expect_all_dropouts(replies)
       }
-    }
-  })
-}
-
-test "each handle lists exactly its visitors, even if it's asked early" with scenarios {
-  with_server(() => {
-    handle = start("ann", funnel(1, signup))
-    expect listed("bob", members(1, handle)) == visitors_where(depth => depth is 1 | 2)
-    for steps in 0..3 {
-      expect listed("bob", members(1, "{handle}.{steps}"))
-        == visitors_where(depth => depth == steps)
-    }
-
-    expect outline(ask("bob", members(1, "{handle}.3"))) == "refused 1 unknown_group"
-  })
-}
-
-test "time limits and disqualifying events shape the totals, and each handle's group"
-    with scenarios {
-  with_server(() => {
-    everyone = plain.everyone(sample)
-    replies = ask("ann", funnel(1, strict_trial))
-    expect_answer(replies[1..], 1, strict_trial_question, everyone)
-
-    handles = handles_in(replies)
-    expect listed("bob", members(1, handles.dropped_out))
-      == plain.dropouts(sample, strict_trial_question, everyone, none)
-    expect handles.stopped_before.size == 4
-    for depth, handle in handles.stopped_before {
-      expect listed("bob", members(1, handle))
-        == plain.dropouts(sample, strict_trial_question, everyone, depth)
     }
   })
 }
@@ -315,26 +225,6 @@ test "a cancel fails only the calls that wait for that group" with scenarios {
   })
 }
 
-test "a listing stops at its limit" with scenarios {
-  with_server(() => {
-    handle = start("ann", funnel(1, signup))
-    outsiders = visitors_where(depth => depth == 0)
-    expect outsiders.size > 101
-    for limit in [0, 1, 100, 101, 5000] {
-      expect listed("bob", members(1, "{handle}.0", ",\"limit\":{limit}"))
-        == outsiders.first_items(limit)
-    }
-  })
-}
-
-test "a listing fails if its group is canceled" with scenarios {
-  with_server(() => {
-    _ = send("bob", members(1, start("ann", funnel(1, signup))))
-    _ = send("ann", cancel(1))
-    expect outline(receive("bob")) == "failed 1 group_canceled"
-  })
-}
-
 test "an owner that stops reading is dropped, so its waiters aren't stuck" with scenarios {
   with_server(portion: "1", () => {
     handle = start("ann", "{funnel(1, signup)}\n{funnel(2, signup)}")
@@ -349,38 +239,6 @@ test "a connection isn't idle while its call waits" with scenarios {
     _ = send("bob", members(1, start("ann", funnel(1, signup))))
     wait(2h)
     expect outline(receive("bob")) == "members 1, goodbye idle"
-  })
-}
-
-test "half a request doesn't hold up a call" with scenarios {
-  with_server(() => {
-    _ = write_bytes("ann", "{funnel(1, signup)}\n\{\"op\":\"release\",", 100ms)
-    expect outline(receive("ann")) == "progress 1, done 1"
-    expect outline(send("ann", `"id":1}`)) == "released 1"
-  })
-}
-
-test "a stream of requests or blank lines doesn't hold up a call" with scenarios {
-  with_server(pause: "0s", () => {
-    filler = each("", history(2, 300))
-    replies = ask("ann", "{funnel(1, signup)}\n" + "{filler}\n".repeat(400) + release(1))
-    expect outline(replies.filter(reply => reply is not :refused(Problem { id: some(2), .. })))
-      == "accepted 1, progress 1, progress 1, done 1, released 1"
-  })
-}
-
-test "waiting calls and finished funnels count toward the 64, and keep their ids" with scenarios {
-  with_server(() => {
-    _ = outline(ask("bob", funnel(0, signup)))
-    handle = start("ann", funnel(1, signup))
-    replies = send("bob", List.filled_by(64, at => members(at + 1, handle)).join("\n"))
-    expect outline(replies[62..]) == "accepted 63, refused 64 too_many_calls"
-
-    for id in [0, 1] {
-      expect outline(send("bob", history(id, 0))) == "refused {id} id_in_use"
-    }
-
-    expect outline(send("bob", "{release(0)}\n{members(64, handle)}")) == "released 0, accepted 64"
   })
 }
 
@@ -791,45 +649,6 @@ test "with no visitors, a funnel is done at once, and its groups are empty" with
       ask("ann", members(2, handles_in(replies).dropped_out)) else panic("wrong replies")
     expect listing.total == 0 and listing.visitors.is_empty() and not listing.more
     expect outline(ask("ann", history(3, 0))) == "refused 3 unknown_visitor"
-  })
-}
-
-test "a null time limit or limit counts as left out, but a null unless is refused" with scenarios {
-  with_server(portion: "20000", visitors: 6000, () => {
-    replies = ask("ann", funnel(1, trial.replace("604800", "null")))
-    expect counts_of(last_totals(replies)) == [3598, 2396, 1394, 696]
-
-    [:accepted(_), :members(listing)] = ask(
-      "ann",
-      members(2, handles_in(replies).dropped_out, `,"limit":null`),
-    ) else panic("wrong replies")
-    expect listing.total == 2902 and listing.visitors.size == 2902 and not listing.more
-    expect outline(ask("ann", funnel(3, trial.replace(`["cancel_trial"]`, "null"))))
-      == "refused 3 bad_request"
-  })
-}
-
-test "a bad request is refused before an id in use, and that before an unknown group"
-    with scenarios {
-  with_6000_visitors(() => {
-    _ = finish_trial()
-    pay = one_step("pay")
-    expect outline(ask("ann", funnel(1, pay + because("late")))) == "refused 1 bad_request"
-    expect outline(ask("ann", funnel(1, pay + among("nonsense")))) == "refused 1 id_in_use"
-    expect outline(ask("ann", funnel(2, pay + among("nonsense")))) == "refused 2 unknown_group"
-  })
-}
-
-test "a finished listing keeps nothing, so its id is free" with scenarios {
-  with_6000_visitors(() => {
-    [:accepted(_), :members(listing)] =
-      ask("ann", members(-7, finish_trial().dropped_out, `,"limit":3`)) else panic("wrong replies")
-    expect listing.id == -7 and listing.visitors == [2, 3, 5]
-    expect outline(ask("ann", release(-7))) == "refused -7 nothing_to_release"
-    expect outline(ask("ann", cancel(-7))) == "refused -7 nothing_to_cancel"
-
-    replies = ask("ann", funnel(-7, one_step("pay")))
-    expect outline(replies[..1]) == "accepted -7" and counts_of(last_totals(replies)) == [927]
   })
 }
 
