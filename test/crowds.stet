@@ -2,10 +2,10 @@
 import net
 import settings
 import tasks
+import ./support/client { expect_counts, receive, with_client }
 import ./support/crowd { Crowd, gather }
-import ./support/server {
-  expect_counts, receive, trial_counts, trial_funnel, with_client, with_server,
-}
+import ./support/requests { trial_counts, trial_funnel }
+import ./support/server { with_server }
 
 // A funnel is accepted, and its client keeps reading while the crowd gathers.
 fn check_funnel_in_crowd(port: net.Port, kind: Crowd, size: Size, expected: [Int]) {

@@ -3,8 +3,10 @@
 import net
 import settings
 import tasks
+import ./support/client { is_turned_away, receive, with_client }
 import ./support/crowd { Crowd, gather }
-import ./support/server { is_turned_away, receive, trial_funnel, with_client, with_server }
+import ./support/requests { trial_funnel }
+import ./support/server { with_server }
 
 const crowd_size = 700  // This is more than the listener has slots for.
 

@@ -3,18 +3,20 @@ import net
 import settings
 import tasks
 import server/listener { Connection }
-import ./support/crowd { gather, gets_history, history }
-import ./support/server {
-  expect_counts, is_turned_away, receive, trial_counts, trial_funnel, with_client, with_id,
-  with_server,
+import ./support/client {
+  client_on, connect, expect_counts, is_full_goodbye, receive, receive_accepted, with_client,
 }
+import ./support/crowd { gather, gets_history }
+import ./support/requests { history, trial_counts, trial_funnel, with_id }
+import ./support/server { with_server }
 
 // Finishes funnels until one is refused, and returns how many were answered.
 fn fill_with_groups(edit owner: Connection) -> Int {
   var answered = 0
   loop {
-    owner.send(with_id(trial_funnel, answered + 1))
-    if is_turned_away(owner.read_line(1 << 20)) { return answered }
+    id = answered + 1
+    owner.send(with_id(trial_funnel, id))
+    if receive_accepted(edit owner, id) is none { return answered }
     expect_counts(edit owner, trial_counts)
     answered += 1
   }
@@ -33,6 +35,22 @@ fn check_newcomers_when_full(port: net.Port) {
     owner.send(history(0).repeat(200))
     for _ in 0..200 { _ = receive(edit owner, "history") }
   }))
+}
+
+// Connections are opened and kept until one is told that there's no room for it.
+fn check_full_listener(port: net.Port) {
+  var sockets = List<net.Conn>()
+  while sockets.size < 900 {
+    socket = connect(port)
+    socket.add(history(0))
+    var client = client_on(socket)
+    line = client.read_line(1 << 20)
+    if sockets.size >= 100 and is_full_goodbye(line) { return }
+    if not line.starts_with(`{"type":"history"`) { panic("it got {line.utf8_lossy()}") }
+    sockets.push(socket)
+  }
+
+  panic("the listener never filled")
 }
 
 fn check_many_funnels_fit(port: net.Port) {
@@ -55,7 +73,7 @@ fn check_crowds_that_fit(port: net.Port) {
     sockets = gather(port, :silent, 1600)
     if not sockets.all(socket => gets_history(socket)) { panic("an idle crowd was turned away") }
     for socket in sockets[..100] {
-      var other = listener.wrap_outgoing(socket.id(), 5m)
+      var other = client_on(socket)
       other.send(history(0).repeat(200))
       for _ in 0..200 { _ = receive(edit other, "history") }
     }
@@ -70,6 +88,7 @@ fn check_crowds_that_fit(port: net.Port) {
 fn main() {
   port = settings.port("PORT") else panic("PORT isn't set")
   check_newcomers_when_full(port)
+  with_server(port, [], memory: 16 << 20, () => check_full_listener(port))
   check_many_funnels_fit(port)
   check_crowds_that_fit(port)
 }

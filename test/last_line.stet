@@ -3,20 +3,15 @@
 import json
 import net
 import settings
-import server/listener
-import ./support/server { pay_funnel, trial_funnel, with_server }
+import ./support/client { client_on, read_to_end, send_and_close }
+import ./support/requests { history, pay_funnel, trial_funnel }
+import ./support/server { with_server }
 
 // Sends the input, closes the sending side, and returns every reply.
 fn replies_to(port: net.Port, input: [u8]) -> List<json.Doc> {
-  socket = net.connect("127.0.0.1", port)
-  socket.add(input)
-  Net.shutdown(socket)
-
-  var client = listener.wrap_outgoing(socket.id(), 5m), replies = List<json.Doc>()
-  loop {
-    line = client.read_line(1 << 20) catch :closed { return replies }
-    replies.push(json.parse(line))
-  }
+  socket = send_and_close(port, input)
+  var client = client_on(socket)
+  read_to_end(edit client).map(line => json.parse(line))
 }
 
 // Gives each reply's type, with its code or its steps' visitors.
@@ -41,8 +36,8 @@ fn expect_outline(port: net.Port, input: Str, expected: Str) {
   if found != expected { panic("expected {expected}, but got {found}") }
 }
 
-// These are the owner's own cases.
-fn check_cases(port: net.Port) {
+// A whole request is answered, blank space is ignored, and half a request is refused.
+fn check_each_kind_of_last_line(port: net.Port) {
   done = "done 3598 2214 1112 424"
   expect_outline(port, pay_funnel.trim_end(), "accepted, done 927")
   expect_outline(port, trial_funnel + " ", "accepted, {done}")
@@ -57,10 +52,10 @@ fn check_cases(port: net.Port) {
 
 // Wherever the input stops, the replies are those that a newline there would have got.
 fn check_every_ending(port: net.Port) {
-  history = `{"op":"history","id":1,"visitor":0}`
-  conversation = "{history}\r\n \t\n  \{\"op\":\"cancel\",\"id\":2} \n\u{feff}{history}\n{history}"
+  request = "{history(0).trim_end()}"
+  conversation = "{request}\r\n \t\n  \{\"op\":\"cancel\",\"id\":2} \n\u{feff}{request}\n{request}"
   inputs = List.filled_by(conversation.size + 1, size => copy conversation.bytes[..size])
-    + [16_383, 16_384, 16_385, 16_386, 40_000].map(size => history.pad_end(size).into_bytes())
+    + [16_383, 16_384, 16_385, 16_386, 40_000].map(size => request.pad_end(size).into_bytes())
 
   for input in inputs {
     found = replies_to(port, input).map(reply => "{reply.root().json()}")
@@ -73,6 +68,6 @@ fn main() {
   port = settings.port("PORT") else panic("PORT isn't set")
   with_server(port, ["--visitors", "6000"], memory: 256 << 20, () => {
     check_every_ending(port)
-    check_cases(port)
+    check_each_kind_of_last_line(port)
   })
 }

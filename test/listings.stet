@@ -2,27 +2,22 @@
 import net
 import settings
 import tasks
-import server/listener
-import ./support/server {
-  count_listed, expect_counts, is_turned_away, members, pay_funnel, receive, trial_counts,
-  trial_funnel, with_client, with_id, with_server,
+import server/listener { Connection }
+import ./support/client {
+  client_on, connect, count_listed, expect_counts, receive, receive_accepted, with_client,
 }
+import ./support/requests { members, pay_funnel, trial_counts, trial_funnel, with_id }
+import ./support/server { with_server }
 
 // The clients ask one after another, and each reads only its first reply until all have asked.
 // Returns how many got all their members. The rest have to be turned away at once.
 fn list_late(port: net.Port, clients: Size, gap: Duration, request: Str, expected: Int) -> Size {
-  var sockets = List<net.Conn>(), accepted = List<listener.Connection>()
+  var sockets = List<net.Conn>(), accepted = List<Connection>()
   for _ in 0..clients {
-    socket = net.connect("127.0.0.1", port)
+    socket = connect(port)
     socket.add(request)
-    var client = listener.wrap_outgoing(socket.id(), 5m)
-    first = client.read_line(1 << 20)
-    if first.starts_with(`{"type":"accepted"`) {
-      accepted.push(client)
-    } else if not is_turned_away(first) {
-      panic("it got {first.utf8_lossy()}")
-    }
-
+    var client = client_on(socket)
+    if receive_accepted(edit client) is not none { accepted.push(client) }
     sockets.push(socket)
     _ = tasks.sleep(gap)
   }
@@ -76,8 +71,8 @@ fn list_unpaid(port: net.Port, load: Load) -> Size {
   answered
 }
 
-// These are the owner's own cases.
-fn check_cases(port: net.Port) {
+// Far more clients ask for long listings than there's room for, and no accepted call is cut off.
+fn check_too_many_late_readers(port: net.Port) {
   for has_second_funnel in [false, true] { check_late_dropouts(port, has_second_funnel) }
   for load in [
     Load { megabytes: 64, portion: 20_000, clients: 300, gap: 20ms, limit: 80_000 },
@@ -114,5 +109,5 @@ fn main() {
   port = settings.port("PORT") else panic("PORT isn't set")
   check_every_portion(port)
   check_listings_that_fit(port)
-  check_cases(port)
+  check_too_many_late_readers(port)
 }

@@ -1,12 +1,13 @@
 // Checks the built server when memory is short.
-import json
 import net
 import settings
 import tasks
 import server/listener { Connection }
-import ./support/server {
-  after_drop, from_second, funnel, longest_funnel, receive, trial_funnel, with_client, with_server,
+import ./support/client { client_on, receive, receive_accepted, send_and_close, with_client }
+import ./support/requests {
+  after_drop, from_second, funnel, longest_funnel, members, pay_funnel, trial_funnel,
 }
+import ./support/server { with_server }
 
 // In a burst, each call is either refused at once or answered in full.
 fn check_short_of_memory(port: net.Port) {
@@ -24,29 +25,10 @@ fn check_short_of_memory(port: net.Port) {
   })
 }
 
-// Connections are opened and kept until one is told that there's no room for it.
-fn check_full_listener(port: net.Port) {
-  var sockets = List<net.Conn>()
-  while sockets.size < 900 {
-    socket = net.connect("127.0.0.1", port)
-    socket.add(`{"op":"history","id":1,"visitor":0}` + "\n")
-    var client = listener.wrap_outgoing(socket.id(), 5m)
-    line = client.read_line(1 << 20)
-    if sockets.size >= 100 and line.starts_with(`{"type":"goodbye","code":"server_full"`) { return }
-    if not line.starts_with(`{"type":"history"`) { panic("it got {line.utf8_lossy()}") }
-    sockets.push(socket)
-  }
-
-  panic("the listener never filled")
-}
-
 // Reads a call's replies to their end. It has to be answered in full, or else turned away at once
 // for lack of memory.
 fn is_answered(edit client: Connection) -> Bool {
-  first = client.read_line(1 << 20)
-  if first.starts_with(`{"type":"refused","id":1,"code":"server_full"`) { return false }
-  if first.starts_with(`{"type":"goodbye","code":"server_full"`) { return false }
-  if not first.starts_with(`{"type":"accepted"`) { panic("it got {first.utf8_lossy()}") }
+  if receive_accepted(edit client) is none { return false }
 
   loop {
     line = client.read_line(1 << 20) catch _ { panic("an accepted call was cut off") }
@@ -61,12 +43,10 @@ fn is_answered(edit client: Connection) -> Bool {
 // many were answered.
 fn burst(port: net.Port, clients: Size, request: Str, delay: Duration = 0s) -> Size {
   outcomes = tasks.map_index(clients, _ => {
-    socket = net.connect("127.0.0.1", port)
-    socket.add(request)
-    Net.shutdown(socket)
+    socket = send_and_close(port, request)
     _ = tasks.sleep(delay)
 
-    var client = listener.wrap_outgoing(socket.id(), 5m)
+    var client = client_on(socket)
     is_answered(edit client)
   })
 
@@ -75,21 +55,18 @@ fn burst(port: net.Port, clients: Size, request: Str, delay: Duration = 0s) -> S
 
 // Finishes a funnel, and returns a request to list most of the visitors, or none if it's refused.
 fn prepare_listing(edit owner: Connection) -> Text? {
-  owner.send(`{"op":"funnel","id":1,"steps":[{"event":"pay"}]}` + "\n")
-  reply = json.parse(owner.read_line(1 << 20))
-  if reply.at("code").opt_text() == "server_full" { return none }
-  handle = "{reply.at("stopped_before").item(0).text()}"
+  owner.send(pay_funnel)
+  accepted = try receive_accepted(edit owner)
   _ = receive(edit owner, "done")
-  "\{\"op\":\"members\",\"id\":1,\"group\":\"{handle}\"}\n"
+  members(accepted.at("stopped_before").item(0).text())
 }
 
 // Finishes a funnel, and returns a request to go on from its dropouts, or none if it's refused.
 fn prepare_follow_up(edit owner: Connection) -> Text? {
   owner.send(trial_funnel)
-  reply = json.parse(owner.read_line(1 << 20))
-  if reply.at("code").opt_text() == "server_full" { return none }
+  accepted = try receive_accepted(edit owner)
   _ = receive(edit owner, "done")
-  after_drop(longest_funnel(1), reply.at("dropped_out").text(), `,"reason":"stalled"`)
+  after_drop(longest_funnel(1), accepted.at("dropped_out").text(), `,"reason":"stalled"`)
 }
 
 type Call = funnel(steps: Size) | trial | dated | follow_up | listing
@@ -174,6 +151,5 @@ fn check_accepted_calls_finish(port: net.Port) {
 fn main() {
   port = settings.port("PORT") else panic("PORT isn't set")
   with_server(port, ["--visitors", "300000"], memory: 64 << 20, () => check_short_of_memory(port))
-  with_server(port, [], memory: 16 << 20, () => check_full_listener(port))
   check_accepted_calls_finish(port)
 }

@@ -1,17 +1,18 @@
 // Checks the built server on real sockets, as README.md runs it and at its largest sizes.
-import exec
 import json
 import net
 import settings
 import tasks
 import server/listener { Connection }
-import ./support/server {
-  after_drop, count_listed, from_second, longest_funnel, receive, server_command, trial_funnel,
-  with_client, with_server,
+import ./support/client { client_on, count_listed, receive, send_and_close, with_client }
+import ./support/requests {
+  after_drop, among, from_second, longest_funnel, members, pay_funnel, trial_funnel, with_id,
 }
+import ./support/server { with_server }
 
-const support_steps =
-  `"steps":[{"event":"hit_error"},{"event":"contact_support","within_seconds":3600}]}` + "\n"
+const support_funnel = `{"op":"funnel","id":2,"steps":[{"event":"hit_error"},`
+  + `{"event":"contact_support","within_seconds":3600}]}`
+  + "\n"
 
 // This is README.md's example, with every option at its default. A second client asks about whole
 // histories too, and closes its sending side while its call is still waiting.
@@ -20,10 +21,8 @@ fn check_example(port: net.Port) {
     owner.send(trial_funnel)
     handle = "{receive(edit owner, "accepted").at("dropped_out").text()}"
 
-    socket = net.connect("127.0.0.1", port)
-    socket.add("\{\"op\":\"funnel\",\"id\":2,\"group\":\"{handle}\"," + support_steps)
-    Net.shutdown(socket)
-    var other = listener.wrap_outgoing(socket.id(), 5m)
+    socket = send_and_close(port, among(support_funnel, handle))
+    var other = client_on(socket)
     _ = receive(edit other, "accepted")
 
     if receive(edit owner, "progress").at("searched").int() != 20_000 { panic("a wrong portion") }
@@ -51,9 +50,8 @@ fn check_example(port: net.Port) {
 }
 
 fn check_follow_ups(edit owner: Connection, handle: Str) {
-  support = `{"op":"funnel","id":2,` + support_steps
-  pay = `{"op":"funnel","id":3,"steps":[{"event":"pay"}]}` + "\n"
-  owner.send(after_drop(support, handle) + after_drop(pay, handle, `,"reason":"late"`))
+  late_to_pay = after_drop(with_id(pay_funnel, 3), handle, `,"reason":"late"`)
+  owner.send(after_drop(support_funnel, handle) + late_to_pay)
   for _ in 0..2 { _ = receive(edit owner, "accepted") }
 
   expect_done(
@@ -93,7 +91,7 @@ fn check_largest_funnel(port: net.Port) {
   with_client(port, owner => with_client(port, other => {
     owner.send(longest_funnel(1))
     handle = "{receive(edit owner, "accepted").at("dropped_out").text()}"
-    other.send("\{\"op\":\"members\",\"id\":1,\"group\":\"{handle}\"}\n")
+    other.send(members(handle))
     _ = receive(edit other, "accepted")
 
     done = receive(edit owner, "done")
@@ -130,7 +128,7 @@ fn check_largest_follow_up(port: net.Port) {
     }
 
     for reason in ["late", "disqualified", "skipped", "stalled"] {
-      other.send("\{\"op\":\"members\",\"id\":2,\"group\":\"{handle}\",\"reason\":\"{reason}\"}\n")
+      other.send(with_id(members(handle, ",\"reason\":\"{reason}\""), 2))
       _ = receive(edit other, "accepted")
       if count_listed(edit other) != count_lost(done, reason) {
         panic("a wrong group for {reason}")
@@ -147,7 +145,7 @@ fn check_largest_dated_funnel(port: net.Port) {
     entered = receive(edit client, "done").at("steps").item(0).at("visitors").int()
     if not (0 < entered < 10_000_000) { panic("some visit after that date, and some don't") }
 
-    client.send("\{\"op\":\"members\",\"id\":2,\"group\":\"{outsiders}\"}\n")
+    client.send(with_id(members(outsiders), 2))
     _ = receive(edit client, "accepted")
     if count_listed(edit client) != 10_000_000 - entered {
       panic("the group and the totals disagree")
@@ -155,14 +153,11 @@ fn check_largest_dated_funnel(port: net.Port) {
   })
 }
 
-// Each client closes its sending side at once, as one at the end of a pipe does.
+// Each client closes its sending side at once.
 fn check_many_clients(port: net.Port) {
   answers = tasks.map_index(100, _ => {
-    socket = net.connect("127.0.0.1", port)
-    socket.add(longest_funnel(1))
-    Net.shutdown(socket)
-
-    var client = listener.wrap_outgoing(socket.id(), 5m)
+    socket = send_and_close(port, longest_funnel(1))
+    var client = client_on(socket)
     _ = receive(edit client, "accepted")
     "{receive(edit client, "done").root().json()}"
   })
@@ -170,15 +165,9 @@ fn check_many_clients(port: net.Port) {
   if answers.any(answer => answer != answers[0]) { panic("clients got different answers") }
 }
 
-fn check_port_taken(port: net.Port) {
-  second = exec.run(server_command(port, [], memory: 64 << 20), timeout: 30s)
-  if second.status is not :exited(1) { panic("a second server on the port didn't exit with 1") }
-}
-
 fn main() {
   port = settings.port("PORT") else panic("PORT isn't set")
   with_server(port, [], memory: 256 << 20, () => check_example(port))
-  with_server(port, [], memory: 64 << 20, () => check_port_taken(port))
   with_server(port, ["--visitors", "10000000"], memory: 256 << 20, () => check_largest_funnel(port))
   with_server(
     port,

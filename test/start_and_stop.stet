@@ -3,7 +3,9 @@ import exec
 import net
 import settings
 import server/listener { Connection }
-import ./support/server { members, receive, server_command, trial_funnel, with_server }
+import ./support/client { client_on, connect, read_to_end, receive, send_and_close }
+import ./support/requests { members, trial_funnel }
+import ./support/server { server_command, with_server }
 
 fn expect_bad_option(command: exec.Command, option: Str) {
   run = exec.run(command, timeout: 30s)
@@ -21,13 +23,14 @@ fn check_bad_options(port: net.Port) {
   expect_bad_option(exec.any_program(program, ["--visitors", "6000"]), "--listen")
 }
 
-// Reads to the end of the connection, and returns every reply that isn't a partial total.
+fn check_port_taken(port: net.Port) {
+  second = exec.run(server_command(port, [], memory: 64 << 20), timeout: 30s)
+  if second.status is not :exited(1) { panic("a second server on the port didn't exit with 1") }
+}
+
+// Returns the rest of a connection's replies, apart from partial totals.
 fn last_replies(edit client: Connection) -> List<Text> {
-  var replies = List<Text>()
-  loop {
-    line = client.read_line(1 << 20) catch :closed { return replies }
-    if not line.starts_with(`{"type":"progress"`) { replies.push(line.utf8_lossy()) }
-  }
+  read_to_end(edit client).filter(line => not line.starts_with(`{"type":"progress"`))
 }
 
 // The server is stopped in mid-search, while a client that has closed its sending side is waiting
@@ -36,15 +39,13 @@ fn check_shutdown(port: net.Port) {
   var sockets = List<net.Conn>(), clients = List<Connection>()
   options: List<Text> = ["--visitors", "6000", "--portion", "1000", "--pause", "1s"]
   with_server(port, options, memory: 256 << 20, () => {
-    for _ in 0..2 {
-      socket = net.connect("127.0.0.1", port)
-      clients.push(listener.wrap_outgoing(socket.id(), 5m))
-      sockets.push(socket)
-    }
+    sockets.push(connect(port))
+    clients.push(client_on(sockets[0]))
+    clients[0].send(trial_funnel)
+    handle = "{receive(edit clients[0], "accepted").at("dropped_out").text()}"
 
-    sockets[0].add(trial_funnel)
-    sockets[1].add(members(receive(edit clients[0], "accepted").at("dropped_out").text()))
-    Net.shutdown(sockets[1])
+    sockets.push(send_and_close(port, members(handle)))
+    clients.push(client_on(sockets[1]))
     _ = receive(edit clients[1], "accepted")
   })
 
@@ -64,5 +65,6 @@ fn check_shutdown(port: net.Port) {
 fn main() {
   port = settings.port("PORT") else panic("PORT isn't set")
   check_bad_options(port)
+  with_server(port, [], memory: 64 << 20, () => check_port_taken(port))
   check_shutdown(port)
 }

@@ -88,7 +88,7 @@ test "a connection has at most 64 calls" with scenarios {
 
 test "waiting calls and finished funnels count toward the 64, and keep their ids" with scenarios {
   with_server(() => {
-    _ = outline(ask("bob", funnel(0, signup)))
+    _ = ask("bob", funnel(0, signup))
     handle = start("ann", funnel(1, signup))
     replies = send("bob", List.filled_by(64, at => members(at + 1, handle)).join("\n"))
     expect outline(replies[62..]) == "accepted 63, refused 64 too_many_calls"

@@ -11,7 +11,7 @@ test "a client is told why its connection ends" with scenarios {
   with_server(() => {
     expect outline(send("long", "\{" + " ".repeat(20_000))) == "goodbye line_too_long"
 
-    _ = outline(ask("quiet", funnel(1, signup)))
+    _ = ask("quiet", funnel(1, signup))
     wait(1h)
     expect outline(receive("quiet")) == "goodbye idle"
   })

@@ -1,8 +1,8 @@
 // Crowds of connections, which use the server's memory in every way that they can without a funnel.
 import net
 import tasks
-import server/listener
-import ./server { is_turned_away }
+import ./client { client_on, connect, is_turned_away }
+import ./requests { history }
 
 pub type Crowd =
   | silent
@@ -16,17 +16,13 @@ pub type Crowd =
 
 const longest_history = 115  // This visitor has the most events that anyone can.
 
-pub fn history(visitor: Int) -> Text {
-  "\{\"op\":\"history\",\"id\":{visitor},\"visitor\":{visitor}}\n"
-}
-
 // Asks for one history, and returns whether it came. Otherwise the client has to be turned away.
 pub fn gets_history(socket: net.Conn) -> Bool {
   socket.add(history(0))
-  var client = listener.wrap_outgoing(socket.id(), 5m)
+  var client = client_on(socket)
   line = client.read_line(1 << 20) catch _ { panic("a newcomer got no reply") }
   if line.starts_with(`{"type":"history"`) { return true }
-  if not is_turned_away(line) { panic("a newcomer got {line.utf8_lossy()}") }
+  if not is_turned_away(line, id: 0) { panic("a newcomer got {line.utf8_lossy()}") }
   false
 }
 
@@ -42,7 +38,7 @@ pub fn gather(port: net.Port, kind: Crowd, size: Size) -> List<net.Conn> {
   }
 
   sockets = List.filled_by(size, _ => {
-    socket = net.connect("127.0.0.1", port)
+    socket = connect(port)
     if kind is :asks_once { _ = gets_history(socket) } else { _ = Net.write_some(socket, opening) }
     socket
   })
