@@ -214,8 +214,8 @@ fn hang_up(socket: net.Conn) {
 // have to fit in the 5% of the memory limit that's between a full server and stopped tasks.
 //
 // The listener counts 20 KB for a connection, and gives them half of the limit, which is one for
-// every 40 KB. A 32nd of that is README.md's one for every 1.25 MB, and takes under 2% of the
-// limit. It's fewer if the process is short of file descriptors.
+// every 40 KB. A 32nd of that is README.md's one for every 1.25 MB, which by the same count takes
+// under 2% of the limit. It's fewer if the process is short of file descriptors.
 fn closing_limit() -> slots.Limit {
   slots.Limit { name: "closing", max_per_key: options.effective_max_connections() / 32 }
 }

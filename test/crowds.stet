@@ -1,19 +1,13 @@
 // Checks that a crowd of other connections costs nobody their call, or their answer.
 import net
 import settings
-import tasks
-import ./support/client { expect_counts, receive, with_client }
-import ./support/crowd { Crowd, gather }
-import ./support/requests { trial_counts, trial_funnel }
+import ./support/crowd { Crowd, run_funnel_in_crowds }
+import ./support/requests { trial_counts }
 import ./support/server { with_server }
 
-// A funnel is accepted, and its client keeps reading while the crowd gathers.
 fn check_funnel_in_crowd(port: net.Port, kind: Crowd, size: Size, expected: [Int]) {
-  with_client(port, client => {
-    client.send(trial_funnel)
-    _ = receive(edit client, "accepted")
-    _ = tasks.all(() => expect_counts(edit client, expected), () => gather(port, kind, size))
-  })
+  found = run_funnel_in_crowds(port, [(kind, size)]) else panic("the funnel was refused")
+  if found != expected { panic("expected {expected}, but got {found}") }
 }
 
 fn check_large_funnel(port: net.Port) {

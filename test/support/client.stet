@@ -62,10 +62,13 @@ pub fn receive_accepted(edit client: Connection, id: Int = 1) -> json.Doc? {
   json.parse(line)
 }
 
-// Reads a funnel's replies to their end, and checks how many visitors each step has.
+// Reads a funnel's replies to their end, and returns how many visitors each step has.
+pub fn receive_counts(edit client: Connection) -> List<Int> {
+  receive(edit client, "done").at("steps").items().map(step => step.at("visitors").int())
+}
+
 pub fn expect_counts(edit client: Connection, expected: [Int]) {
-  done = receive(edit client, "done")
-  found = List.filled_by(expected.size, step => done.at("steps").item(step).at("visitors").int())
+  found = receive_counts(edit client)
   if found != expected { panic("expected {expected}, but got {found}") }
 }
 

@@ -1,8 +1,8 @@
 // Crowds of connections, which use the server's memory in every way that they can without a funnel.
 import net
 import tasks
-import ./client { client_on, connect, is_turned_away }
-import ./requests { history }
+import ./client { client_on, connect, is_turned_away, receive_accepted, receive_counts }
+import ./requests { history, trial_funnel }
 
 pub type Crowd =
   | silent
@@ -56,4 +56,19 @@ pub fn gather(port: net.Port, kind: Crowd, size: Size) -> List<net.Conn> {
 
 fn send_to_all(sockets: [net.Conn], bytes: [u8]) {
   for socket in sockets { _ = Net.write_some(socket, bytes) }
+}
+
+// Asks `trial_funnel`, and keeps reading while these crowds gather in order. They stay until it's
+// done. Returns how many visitors each step has, or none if the funnel is turned away at once.
+pub fn run_funnel_in_crowds(port: net.Port, crowds: [(Crowd, Size)]) -> List<Int>? {
+  socket = connect(port)
+  var client = client_on(socket)
+  client.send(trial_funnel)
+  _ = try receive_accepted(edit client)
+
+  (counts, _sockets) = tasks.all(
+    () => receive_counts(edit client),
+    () => crowds.map(((kind, size)) => gather(port, kind, size)),
+  )
+  counts
 }
