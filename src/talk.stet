@@ -162,6 +162,7 @@ fn grow_buffers(edit calls: Session) {
 fn work(edit connection: Connection, edit calls: Session, pause: Duration) {
   // The room for a turn's replies is given back only once they've been sent.
   claim before Ledger.keep(_, _, _) { Connection.flush returned _ }
+  claim room.give_back never called
 
   replies = calls.take_turn() catch _ { fail EndReason.draining }
   for reply in take replies { connection.send(reply.line()) }
